@@ -1,0 +1,61 @@
+// A line from Aarau through Olten to Bern.
+fn intercity(headway: Int = 30) -> Line {
+  Line {
+    name: "IC",
+    headway,
+    first_departure: 46,
+    origin: "Aarau",
+    legs: [Leg { to: "Olten", running_time: 12, dwell: 4 }, Leg { to: "Bern", running_time: 87 }],
+  }
+}
+
+test "a line's times follow from its first departure, running times and dwells" {
+  var plan = Plan.new(60)
+  plan.add_line(intercity())
+  expect plan.build().lines["IC"].legs == [
+    LegTimes { from: "Aarau", departures: [16, 46], to: "Olten", arrivals: [28, 58] },
+    LegTimes { from: "Olten", departures: [2, 32], to: "Bern", arrivals: [29, 59] },
+  ]
+}
+
+test "a cycle needn't be an hour" {
+  var plan = Plan.new(120)
+  plan.add_line(intercity(headway: 40))
+  expect plan.build().lines["IC"].legs[0].departures == [6, 46, 86]
+}
+
+test "a cycle lasts at least a minute" {
+  cycle = each(0, -60)
+  expect Plan.new(cycle) fails :cycle_not_positive(cycle)
+}
+
+test "a line whose headway doesn't divide the cycle is refused" {
+  var plan = Plan.new(60)
+  headway = each(-30, 0, 7, 45, 120)
+  expect plan.add_line(intercity(headway)) fails :headway_does_not_divide("IC", headway, 60)
+  expect plan.build().lines.is_empty()
+}
+
+test "a line that goes nowhere, or back in time, is refused" {
+  var plan = Plan.new(60)
+  expect plan.add_line(Line { ..intercity(), legs: [] }) fails :no_legs("IC")
+  expect plan.add_line(Line { ..intercity(), first_departure: -1 }) fails :negative_time("IC")
+  for leg in [
+    Leg { to: "Olten", running_time: -1 },
+    Leg { to: "Olten", running_time: 1, dwell: -1 },
+  ] {
+    expect plan.add_line(Line { ..intercity(), legs: [leg] }) fails :negative_time("IC")
+  }
+}
+
+test "a second line of the same name doesn't replace the first" {
+  var plan = Plan.new(60)
+  plan.add_line(intercity())
+  expect plan.add_line(intercity(headway: 60)) fails :duplicate_line("IC")
+  expect plan.build().lines["IC"].headway == 30
+}
+
+test "a refusal says what's wrong" {
+  expect "{Refusal.headway_does_not_divide("IC", 45, 60)}"
+    == "line IC's headway of 45 min doesn't divide the cycle of 60 min"
+}

@@ -1,0 +1,76 @@
+// A line as the planner describes it, and its times in the cycle.
+
+import ./cycle { Series, divides, is_regular }
+
+// A service in one direction. Its way back is another Line. All times are in whole minutes.
+pub data Line {
+  name: Text,
+  headway: Int,
+  first_departure: Int,  // From the origin, in minutes after the start of a cycle.
+  origin: Text,
+  legs: List<Leg>,
+}
+
+// The run to a line's next stop. `dwell` is how long a train stands there before its next leg.
+pub data Leg { to: Text, running_time: Int, dwell: Int = 0 }
+
+// One cycle of a line's trains.
+pub data LineTimes { headway: Int, legs: List<LegTimes> }
+
+// The minutes at which trains leave one stop, and reach the next. Each list is in order on the
+// clock, so the first arrival may be of a train that left in an earlier cycle.
+pub data LegTimes { from: Text, departures: List<Int>, to: Text, arrivals: List<Int> }
+
+pub fn Line.has_negative_time(self) -> Bool {
+  @first_departure < 0 or @legs.any(leg => leg.running_time < 0 or leg.dwell < 0)
+}
+
+// Works out when the line's trains leave and reach each of its stops.
+pub fn Line.times(self, cycle: Int) -> LineTimes {
+  proved require divides(@headway, cycle), not @has_negative_time()
+  claim result.follows(self, cycle)
+
+  var legs = List<LegTimes>()
+  var leaving = Series.new(cycle, @headway, @first_departure)
+  for at, leg in @legs {
+    invariant leaving.cycle == cycle and leaving.headway == @headway
+    invariant leaving.first == @start_of_leg(at) % @headway
+    invariant legs.size == at and every i, times in legs { times.follows(self, i, cycle) }
+
+    arriving = leaving.later_by(leg.running_time)
+    legs.push(LegTimes {
+      from: if at == 0 { @origin } else { @legs[at - 1].to },
+      departures: leaving.minutes(),
+      to: leg.to,
+      arrivals: arriving.minutes(),
+    })
+
+    leaving = arriving.later_by(leg.dwell)
+  }
+
+  LineTimes { headway: @headway, legs }
+}
+
+// Whether these are the times that the planner's line calls for.
+pub spec fn LineTimes.follows(self, line: Line, cycle: Int) -> Bool {
+  @headway == line.headway
+    and @legs.size == line.legs.size
+    and every at, times in @legs { times.follows(line, at, cycle) }
+}
+
+// Trains are one headway apart at both ends of the leg, and in step with the line's first train.
+spec fn LegTimes.follows(self, line: Line, at: Int, cycle: Int) -> Bool {
+  0 <= at < line.legs.size
+    and line.headway > 0
+    and @from == (if at == 0 { line.origin } else { line.legs[at - 1].to })
+    and @to == line.legs[at].to
+    and is_regular(@departures, line.headway, cycle)
+    and is_regular(@arrivals, line.headway, cycle)
+    and @departures[0] == line.start_of_leg(at) % line.headway
+    and @arrivals[0] == (line.start_of_leg(at) + line.legs[at].running_time) % line.headway
+}
+
+// When the first train starts a leg, on a clock that never wraps.
+spec fn Line.start_of_leg(self, at: Int) -> Int {
+  @first_departure + @legs[..at].sum(leg => leg.running_time + leg.dwell)
+}
