@@ -18,6 +18,28 @@ test "a line's times follow from its first departure, running times and dwells" 
   ]
 }
 
+test "a line that calls at a stop twice lists both calls there" {
+  var plan = Plan.new(60)
+  legs = [
+    Leg { to: "Olten", running_time: 12, dwell: 4 },
+    Leg { to: "Bern", running_time: 5 },
+    Leg { to: "Olten", running_time: 5, dwell: 1 },
+    Leg { to: "Aarau", running_time: 12 },
+  ]
+
+  plan.add_line(Line { ..intercity(), legs })
+  times = plan.build().lines["IC"]
+  expect times.arrivals_at("Olten") == [12, 28, 42, 58]
+  expect times.departures_from("Olten") == [2, 13, 32, 43]
+}
+
+test "no train arrives at a line's origin, or leaves its last stop" {
+  var plan = Plan.new(60)
+  plan.add_line(intercity())
+  times = plan.build().lines["IC"]
+  expect times.arrivals_at("Aarau").is_empty() and times.departures_from("Bern").is_empty()
+}
+
 test "a cycle needn't be an hour" {
   var plan = Plan.new(120)
   plan.add_line(intercity(headway: 40))

@@ -51,6 +51,30 @@ pub fn Line.times(self, cycle: Int) -> LineTimes {
   LineTimes { headway: @headway, legs }
 }
 
+// Lists the minutes at which the line's trains reach a stop, earliest first.
+pub fn LineTimes.arrivals_at(self, stop: Str) -> List<Int> {
+  claim result.is_sorted()
+  claim every minute: Int { result.has(minute) == @arrives(stop, minute) }
+
+  @legs.filter(leg => leg.to == stop).flat_map(leg => leg.arrivals).sorted()
+}
+
+// Lists the minutes at which the line's trains leave a stop, earliest first.
+pub fn LineTimes.departures_from(self, stop: Str) -> List<Int> {
+  claim result.is_sorted()
+  claim every minute: Int { result.has(minute) == @departs(stop, minute) }
+
+  @legs.filter(leg => leg.from == stop).flat_map(leg => leg.departures).sorted()
+}
+
+pub spec fn LineTimes.arrives(self, stop: Str, minute: Int) -> Bool {
+  any leg in @legs { leg.to == stop and leg.arrivals.has(minute) }
+}
+
+pub spec fn LineTimes.departs(self, stop: Str, minute: Int) -> Bool {
+  any leg in @legs { leg.from == stop and leg.departures.has(minute) }
+}
+
 // Whether these are the times that the planner's line calls for.
 pub spec fn LineTimes.follows(self, line: Line, cycle: Int) -> Bool {
   @headway == line.headway
