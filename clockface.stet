@@ -9,21 +9,39 @@ must only panic explicitly
 
 import ./cycle { divides }
 import ./lines
+import ./transfers { are_connections, connect }
 
 pub type Line = lines.Line
 pub type Leg = lines.Leg
 pub type LineTimes = lines.LineTimes
 pub type LegTimes = lines.LegTimes
+pub type Transfer = transfers.Transfer
+pub type Waits = transfers.Waits
+pub type Connection = transfers.Connection
 
 // What the planner has asked for so far. A call that's refused leaves it as it was.
-pub type Plan { pub readonly cycle: Int, pub readonly lines: Map<Text, Line> }
+pub type Plan {
+  pub readonly cycle: Int,
+  pub readonly lines: Map<Text, Line>,
+  pub readonly minimum_walks: Map<Transfer, Int>,
+}
   claim @cycle > 0
   claim every _, line in @lines {
     divides(line.headway, @cycle) and not line.has_negative_time()
   }
+  claim every transfer, _ in @minimum_walks {
+    @lines.get(transfer.from) is some(from)
+      and from.arrives_at(transfer.hub)
+      and @lines.get(transfer.to) is some(to)
+      and to.departs_from(transfer.hub)
+  }
 
-// One cycle of a plan's trains. Its lines are keyed by name, in the order that they were added.
-pub type Timetable { pub readonly cycle: Int, pub readonly lines: Map<Text, LineTimes> }
+// One cycle of a plan's trains. Its lines and transfers are in the order that they were added.
+pub type Timetable {
+  pub readonly cycle: Int,
+  pub readonly lines: Map<Text, LineTimes>,
+  pub readonly transfers: Map<Transfer, Waits>,
+}
 
 // Why something couldn't go into a plan.
 pub type Refusal =
@@ -32,6 +50,11 @@ pub type Refusal =
   | negative_time(line: Text)
   | no_legs(line: Text)
   | duplicate_line(line: Text)
+  | unknown_line(line: Text)
+  | no_arrival(line: Text, hub: Text)
+  | no_departure(line: Text, hub: Text)
+  | negative_walk(Transfer)
+  | duplicate_transfer(Transfer)
 
 Refusal is Shown {
   fn text(self) -> Text {
@@ -42,6 +65,11 @@ Refusal is Shown {
       :negative_time(line) => "line {line} has a negative first departure, running time or dwell"
       :no_legs(line) => "line {line} has no stop after its origin"
       :duplicate_line(line) => "there's already a line {line}"
+      :unknown_line(line) => "there's no line {line}"
+      :no_arrival(line, hub) => "line {line} doesn't arrive at {hub}"
+      :no_departure(line, hub) => "line {line} doesn't depart from {hub}"
+      :negative_walk(transfer) => "the transfer from {transfer} has a negative walk"
+      :duplicate_transfer(transfer) => "the transfer from {transfer} is already listed"
     }
   }
 }
@@ -50,9 +78,10 @@ Refusal is Shown {
 pub fn Plan.new(cycle: Int) -> Plan fails Refusal {
   claim fails == (cycle <= 0)
   claim if succeeds { result.cycle == cycle and result.lines.is_empty() }
+  claim if succeeds { result.minimum_walks.is_empty() }
 
   if cycle <= 0 { fail :cycle_not_positive(cycle) }
-  Plan { cycle, lines: Map() }
+  Plan { cycle, lines: Map(), minimum_walks: Map() }
 }
 
 // Adds a line, whose headway has to divide the cycle.
@@ -82,14 +111,102 @@ pub fn Plan.add_line(edit self, line: Line) fails Refusal {
   @lines[line.name] = line
 }
 
-// Builds every line's times.
-pub fn Plan.build(self) -> Timetable {
-  claim result.cycle == @cycle and result.lines.size == @lines.size
-  claim every name, line in @lines {
-    result.lines.get(name) is some(times) and times.follows(line, @cycle)
+// Lists a transfer between two lines that are already in the plan, with the minutes that it takes
+// to walk. It can't be listed again, since that would be an unmarked way to shorten its walk.
+pub fn Plan.add_transfer(edit self, transfer: Transfer, minimum_walk: Int) fails Refusal {
+  claim succeeds
+    == ((@lines.get(transfer.from) is some(from) and from.arrives_at(transfer.hub))
+      and (@lines.get(transfer.to) is some(to) and to.departs_from(transfer.hub))
+      and minimum_walk >= 0
+      and not (old @minimum_walks).has(transfer))
+
+  claim if succeeds {
+    @minimum_walks.get(transfer) == minimum_walk
+  } else {
+    identical(self, old self)
   }
+
+  claim every other: Transfer {
+    other == transfer or @minimum_walks.get(other) == (old @minimum_walks).get(other)
+  }
+
+  claim identical(self, Plan { ..old self, minimum_walks: @minimum_walks })
+
+  from = @lines.get(transfer.from) else fail :unknown_line(transfer.from)
+  to = @lines.get(transfer.to) else fail :unknown_line(transfer.to)
+  if not from.arrives_at(transfer.hub) { fail :no_arrival(transfer.from, transfer.hub) }
+  if not to.departs_from(transfer.hub) { fail :no_departure(transfer.to, transfer.hub) }
+  if minimum_walk < 0 { fail :negative_walk(transfer) }
+  if @minimum_walks.has(transfer) { fail :duplicate_transfer(transfer) }
+  @minimum_walks[transfer] = minimum_walk
+}
+
+// Builds every line's times, and the waits of every transfer.
+pub fn Plan.build(self) -> Timetable {
+  claim result.follows(self)
+
+  times = @line_times()
+  Timetable { cycle: @cycle, lines: times, transfers: @transfer_waits(times) }
+}
+
+fn Plan.line_times(self) -> Map<Text, LineTimes> {
+  claim @has_times(result)
 
   var times = Map<Text, LineTimes>()
   for name, line in @lines { times[name] = line.times(@cycle) }
-  Timetable { cycle: @cycle, lines: times }
+  times
+}
+
+fn Plan.transfer_waits(self, times: Map<Text, LineTimes>) -> Map<Transfer, Waits> {
+  proved require @has_times(times)
+  claim @has_waits(result, times)
+
+  var waits = Map<Transfer, Waits>()
+  for transfer, minimum_walk in @minimum_walks {
+    invariant waits.size + _rest.size() == @minimum_walks.size
+    invariant every done, _ in waits { not _rest.has(done) }
+    invariant every done, walk in @minimum_walks {
+      _rest.has(done)
+        or (waits.get(done) is some(found)
+          and found.minimum_walk == walk
+          and are_connections(
+            found.connections,
+            times[done.from],
+            times[done.to],
+            done.hub,
+            @cycle,
+          ))
+    }
+
+    from = times[transfer.from]
+    to = times[transfer.to]
+    proof lines.stays_in_cycle(from, @lines[transfer.from], transfer.hub, @cycle)
+    proof lines.stays_in_cycle(to, @lines[transfer.to], transfer.hub, @cycle)
+    proof lines.has_a_departure(to, @lines[transfer.to], transfer.hub, @cycle)
+    connections = connect(from, to, transfer.hub, @cycle)
+    waits[transfer] = Waits { minimum_walk, connections }
+  }
+
+  waits
+}
+
+// The timetable has just the plan's lines and transfers, with the right times and waits.
+pub spec fn Timetable.follows(self, plan: Plan) -> Bool {
+  @cycle == plan.cycle and plan.has_times(@lines) and plan.has_waits(@transfers, @lines)
+}
+
+spec fn Plan.has_times(self, times: Map<Text, LineTimes>) -> Bool {
+  times.size == @lines.size and every name, line in @lines {
+    times.get(name) is some(found) and found.follows(line, @cycle)
+  }
+}
+
+spec fn Plan.has_waits(self, waits: Map<Transfer, Waits>, times: Map<Text, LineTimes>) -> Bool {
+  waits.size == @minimum_walks.size and every transfer, minimum_walk in @minimum_walks {
+    waits.get(transfer) is some(found)
+      and times.get(transfer.from) is some(from)
+      and times.get(transfer.to) is some(to)
+      and found.minimum_walk == minimum_walk
+      and are_connections(found.connections, from, to, transfer.hub, @cycle)
+  }
 }

@@ -81,3 +81,62 @@ test "a refusal says what's wrong" {
   expect "{Refusal.headway_does_not_divide("IC", 45, 60)}"
     == "line IC's headway of 45 min doesn't divide the cycle of 60 min"
 }
+
+// A line that starts at Olten, where the intercity arrives at :28 and :58 and leaves at :02 and
+// :32.
+fn branch(first_departure: Int, headway: Int = 30) -> Line {
+  legs = [Leg { to: "Balsthal", running_time: 20 }]
+  Line { name: "S3", headway, first_departure, origin: "Olten", legs }
+}
+
+const onto_branch = Transfer { hub: "Olten", from: "IC", to: "S3" }
+
+fn plan_with(line: Line) -> Plan {
+  var plan = Plan.new(60)
+  plan.add_line(intercity())
+  plan.add_line(line)
+  plan
+}
+
+test "each arrival waits for the next departure, even in the next cycle" {
+  var plan = plan_with(branch(first_departure: 3, headway: 20))
+  plan.add_transfer(onto_branch, minimum_walk: 4)
+  expect plan.build().transfers[onto_branch] == Waits {
+    minimum_walk: 4,
+    connections: [
+      Connection { arrival: 28, departure: 43, wait: 15 },
+      Connection { arrival: 58, departure: 3, wait: 5 },
+    ],
+  }
+}
+
+test "a transfer needs a line that arrives at the hub, and one that departs from it" {
+  var plan = plan_with(branch(first_departure: 3))
+  expect plan.add_transfer(Transfer { ..onto_branch, from: "RE" }, 4) fails :unknown_line("RE")
+  expect plan.add_transfer(Transfer { ..onto_branch, to: "RE" }, 4) fails :unknown_line("RE")
+  expect plan.add_transfer(Transfer { ..onto_branch, hub: "Chur" }, 4) fails :no_arrival(
+    "IC",
+    "Chur",
+  )
+  expect plan.add_transfer(Transfer { ..onto_branch, hub: "Bern" }, 4) fails :no_departure(
+    "S3",
+    "Bern",
+  )
+  expect plan.add_transfer(Transfer { hub: "Olten", from: "S3", to: "IC" }, 4) fails :no_arrival(
+    "S3",
+    "Olten",
+  )
+  expect plan.add_transfer(Transfer { hub: "Bern", from: "IC", to: "IC" }, 4) fails :no_departure(
+    "IC",
+    "Bern",
+  )
+  expect plan.build().transfers.is_empty()
+}
+
+test "a walk can't be negative, or be shortened by listing it again" {
+  var plan = plan_with(branch(first_departure: 3))
+  expect plan.add_transfer(onto_branch, minimum_walk: -1) fails :negative_walk(onto_branch)
+  plan.add_transfer(onto_branch, minimum_walk: 4)
+  expect plan.add_transfer(onto_branch, minimum_walk: 1) fails :duplicate_transfer(onto_branch)
+  expect plan.build().transfers[onto_branch].minimum_walk == 4
+}

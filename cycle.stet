@@ -34,6 +34,15 @@ pub fn Series.minutes(self) -> List<Int> {
   List.filled_by(@cycle / @headway, train => @first + train * @headway)
 }
 
+// Returns how long it is from one minute of the cycle until the clock next shows another. It's 0 if
+// they're the same.
+pub fn minutes_between(start: Int, end: Int, cycle: Int) -> Int {
+  require 0 <= start < cycle, 0 <= end < cycle
+  claim result == (end - start).floor_mod(cycle)
+
+  if start <= end { end - start } else { cycle - (start - end) }
+}
+
 // The minutes all lie in the cycle, and each is one headway after the one before. So is the first
 // minute of the next cycle.
 pub spec fn is_regular(minutes: [Int], headway: Int, cycle: Int) -> Bool {

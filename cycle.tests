@@ -16,6 +16,13 @@ test "a later series wraps around the cycle" {
   expect half_hourly.later_by(127).minutes() == [2, 32]
 }
 
+test "the time between two minutes may run into the next cycle" {
+  expect minutes_between(10, 14, 60) == 4
+  expect minutes_between(58, 2, 60) == 4
+  expect minutes_between(14, 13, 60) == 59
+  expect minutes_between(14, 14, 60) == 0
+}
+
 test "the largest times don't overflow" {
   largest = Int.max_value()
   expect Series.new(largest, largest, largest - 1).later_by(largest - 1).minutes() == [largest - 2]

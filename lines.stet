@@ -25,6 +25,19 @@ pub fn Line.has_negative_time(self) -> Bool {
   @first_departure < 0 or @legs.any(leg => leg.running_time < 0 or leg.dwell < 0)
 }
 
+pub fn Line.arrives_at(self, stop: Str) -> Bool { @legs.any(leg => leg.to == stop) }
+
+pub fn Line.departs_from(self, stop: Str) -> Bool {
+  any at in 0..@legs.size { @stop_before(at) == stop }
+}
+
+// Returns the stop that a leg starts from.
+fn Line.stop_before(self, at: Int) -> Str {
+  require 0 <= at < @legs.size
+
+  if at == 0 { @origin } else { @legs[at - 1].to }
+}
+
 // Works out when the line's trains leave and reach each of its stops.
 pub fn Line.times(self, cycle: Int) -> LineTimes {
   proved require divides(@headway, cycle), not @has_negative_time()
@@ -39,7 +52,7 @@ pub fn Line.times(self, cycle: Int) -> LineTimes {
 
     arriving = leaving.later_by(leg.running_time)
     legs.push(LegTimes {
-      from: if at == 0 { @origin } else { @legs[at - 1].to },
+      from: @stop_before(at),
       departures: leaving.minutes(),
       to: leg.to,
       arrivals: arriving.minutes(),
@@ -97,4 +110,20 @@ spec fn LegTimes.follows(self, line: Line, at: Int, cycle: Int) -> Bool {
 // When the first train starts a leg, on a clock that never wraps.
 spec fn Line.start_of_leg(self, at: Int) -> Int {
   @first_departure + @legs[..at].sum(leg => leg.running_time + leg.dwell)
+}
+
+pub proof fn stays_in_cycle(times: LineTimes, line: Line, stop: Str, cycle: Int) {
+  require times.follows(line, cycle)
+  claim every minute: Int {
+    if times.arrives(stop, minute) or times.departs(stop, minute) { 0 <= minute < cycle }
+  }
+}
+
+pub proof fn has_a_departure(times: LineTimes, line: Line, stop: Str, cycle: Int) {
+  require times.follows(line, cycle), line.departs_from(stop)
+  claim any minute: Int { times.departs(stop, minute) }
+
+  prove every leg in times.legs {
+    if leg.from == stop { times.departs(stop, leg.departures[0]) }
+  }
 }
