@@ -9,7 +9,7 @@ must only panic explicitly
 
 import ./cycle { divides }
 import ./lines
-import ./transfers { are_connections, connect }
+import ./transfers { allows_walk, are_connections, connect }
 
 pub type Line = lines.Line
 pub type Leg = lines.Leg
@@ -18,6 +18,7 @@ pub type LegTimes = lines.LegTimes
 pub type Transfer = transfers.Transfer
 pub type Waits = transfers.Waits
 pub type Connection = transfers.Connection
+pub type CantMeet = transfers.CantMeet
 
 // What the planner has asked for so far. A call that's refused leaves it as it was.
 pub type Plan {
@@ -141,12 +142,46 @@ pub fn Plan.add_transfer(edit self, transfer: Transfer, minimum_walk: Int) fails
   @minimum_walks[transfer] = minimum_walk
 }
 
-// Builds every line's times, and the waits of every transfer.
-pub fn Plan.build(self) -> Timetable {
-  claim result.follows(self)
+// Builds every line's times and every transfer's waits, or fails with all the pairs that can't
+// meet.
+pub fn Plan.build(self) -> Timetable fails CantMeet {
+  claim if succeeds { result.follows(self) }
+
+  // Nobody misses a train for want of time to walk to it.
+  claim if succeeds {
+    every transfer, walk in @minimum_walks {
+      allows_walk(
+        result.lines[transfer.from],
+        result.lines[transfer.to],
+        transfer.hub,
+        walk,
+        @cycle,
+      )
+    }
+  }
+
+  // It fails only if some pair can't meet, and then names exactly those that can't.
+  claim fails == any transfer, _ in @minimum_walks { @cant_meet(transfer, @line_times()) }
+  claim if fails CantMeet { pairs } {
+    every transfer: Transfer { pairs.has(transfer) == @cant_meet(transfer, @line_times()) }
+  }
 
   times = @line_times()
-  Timetable { cycle: @cycle, lines: times, transfers: @transfer_waits(times) }
+  waits = @transfer_waits(times)
+  prove every transfer, found in waits { found.is_short() == @cant_meet(transfer, times) } by {
+    transfers.short_means_no_time_to_walk(
+      found,
+      times[transfer.from],
+      times[transfer.to],
+      transfer.hub,
+      @cycle,
+    )
+  }
+
+  var pairs = copy waits
+  pairs.retain((_, found) => found.is_short())
+  if not pairs.is_empty() { fail CantMeet { pairs } }
+  Timetable { cycle: @cycle, lines: times, transfers: waits }
 }
 
 fn Plan.line_times(self) -> Map<Text, LineTimes> {
@@ -163,8 +198,7 @@ fn Plan.transfer_waits(self, times: Map<Text, LineTimes>) -> Map<Transfer, Waits
 
   var waits = Map<Transfer, Waits>()
   for transfer, minimum_walk in @minimum_walks {
-    invariant waits.size + _rest.size() == @minimum_walks.size
-    invariant every done, _ in waits { not _rest.has(done) }
+    invariant every done, _ in waits { @minimum_walks.has(done) }
     invariant every done, walk in @minimum_walks {
       _rest.has(done)
         or (waits.get(done) is some(found)
@@ -202,11 +236,19 @@ spec fn Plan.has_times(self, times: Map<Text, LineTimes>) -> Bool {
 }
 
 spec fn Plan.has_waits(self, waits: Map<Transfer, Waits>, times: Map<Text, LineTimes>) -> Bool {
-  waits.size == @minimum_walks.size and every transfer, minimum_walk in @minimum_walks {
-    waits.get(transfer) is some(found)
-      and times.get(transfer.from) is some(from)
-      and times.get(transfer.to) is some(to)
-      and found.minimum_walk == minimum_walk
-      and are_connections(found.connections, from, to, transfer.hub, @cycle)
-  }
+  (every transfer, _ in waits { @minimum_walks.has(transfer) })
+    and every transfer, minimum_walk in @minimum_walks {
+      waits.get(transfer) is some(found)
+        and times.get(transfer.from) is some(from)
+        and times.get(transfer.to) is some(to)
+        and found.minimum_walk == minimum_walk
+        and are_connections(found.connections, from, to, transfer.hub, @cycle)
+    }
+}
+
+spec fn Plan.cant_meet(self, transfer: Transfer, times: Map<Text, LineTimes>) -> Bool {
+  @minimum_walks.get(transfer) is some(walk)
+    and times.get(transfer.from) is some(from)
+    and times.get(transfer.to) is some(to)
+    and not allows_walk(from, to, transfer.hub, walk, @cycle)
 }

@@ -140,3 +140,51 @@ test "a walk can't be negative, or be shortened by listing it again" {
   expect plan.add_transfer(onto_branch, minimum_walk: 1) fails :duplicate_transfer(onto_branch)
   expect plan.build().transfers[onto_branch].minimum_walk == 4
 }
+
+// Returns the pairs that kept the plan from being built.
+fn pairs_that_cant_meet(plan: Plan) -> List<Transfer> {
+  _ = plan.build() catch e { return e.pairs.keys() }
+  []
+}
+
+test "a wait of exactly the minimum walk is enough, and a minute less isn't" {
+  var enough = plan_with(branch(first_departure: 2)), short = plan_with(branch(first_departure: 1))
+  enough.add_transfer(onto_branch, minimum_walk: 4)
+  short.add_transfer(onto_branch, minimum_walk: 4)
+  expect enough.build().transfers[onto_branch].connections.map(each => each.wait) == [4, 4]
+  expect pairs_that_cant_meet(short) == [onto_branch]
+}
+
+test "a train that leaves as the other arrives is a wait of 0, and not of a headway" {
+  var plan = plan_with(branch(first_departure: 28))
+  walk = each(0, 1)
+  plan.add_transfer(onto_branch, walk)
+  expect pairs_that_cant_meet(plan).size == walk
+}
+
+test "one short connection in the cycle keeps a pair from meeting" {
+  var plan = plan_with(branch(first_departure: 0, headway: 60))
+  plan.add_transfer(onto_branch, minimum_walk: 4)
+  _ = plan.build() catch e {
+    expect e.pairs[onto_branch].connections.map(each => each.wait) == [32, 2]
+    expect "{e}" == "IC to S3 at Olten: the arrival at minute 58 has 2 min for a walk of 4 min"
+    return
+  }
+
+  expect false
+}
+
+test "every pair that can't meet is reported, and no other" {
+  var plan = Plan.new(60)
+  plan.add_line(intercity())
+  for (name, first_departure) in [("S1", 0), ("S2", 10), ("S3", 29)] {
+    plan.add_line(Line { ..branch(first_departure), name })
+    plan.add_transfer(Transfer { ..onto_branch, to: name }, minimum_walk: 4)
+  }
+
+  expect pairs_that_cant_meet(plan).map(pair => pair.to) == ["S1", "S3"]
+}
+
+test "a pair with no listed transfer isn't checked" {
+  expect plan_with(branch(first_departure: 28)).build().transfers.is_empty()
+}

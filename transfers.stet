@@ -17,6 +17,32 @@ pub data Waits { minimum_walk: Int, connections: List<Connection> }
 // the time between them, including the walk.
 pub data Connection { arrival: Int, departure: Int, wait: Int }
 
+// Whether any connection leaves less time than the minimum walk.
+pub fn Waits.is_short(self) -> Bool {
+  @connections.any(connection => connection.wait < @minimum_walk)
+}
+
+// The transfers that kept a timetable from being built, in the order that they were added.
+pub data CantMeet { pairs: Map<Transfer, Waits> }
+
+// Gives a line for each connection that's too short.
+CantMeet is Shown {
+  fn text(self) -> Text {
+    var report = List<Text>()
+    for transfer, waits in @pairs {
+      for connection in waits.connections {
+        if connection.wait >= waits.minimum_walk { continue }
+        report.push(
+          "{transfer}: the arrival at minute {connection.arrival} has {connection.wait} min "
+            + "for a walk of {waits.minimum_walk} min"
+        )
+      }
+    }
+
+    report.join("\n")
+  }
+}
+
 // Pairs each of one line's arrivals at a hub with another line's next departure from there.
 pub fn connect(from: LineTimes, to: LineTimes, hub: Str, cycle: Int) -> List<Connection> {
   proved require cycle > 0, any minute: Int { to.departs(hub, minute) }
@@ -63,4 +89,33 @@ pub spec fn are_connections(
           }
         }
     }
+}
+
+// No train of one line leaves the hub while passengers from the other are still walking to it.
+// This reads only the lines' times, so it doesn't depend on how waits are worked out.
+pub spec fn allows_walk(from: LineTimes, to: LineTimes, hub: Str, walk: Int, cycle: Int) -> Bool {
+  cycle > 0 and every arrival: Int {
+    every departure: Int {
+      if from.arrives(hub, arrival) and to.departs(hub, departure) {
+        (departure - arrival).floor_mod(cycle) >= walk
+      }
+    }
+  }
+}
+
+pub proof fn short_means_no_time_to_walk(
+  waits: Waits,
+  from: LineTimes,
+  to: LineTimes,
+  hub: Str,
+  cycle: Int,
+) {
+  require are_connections(waits.connections, from, to, hub, cycle)
+  claim waits.is_short() == not allows_walk(from, to, hub, waits.minimum_walk, cycle)
+
+  if waits.connections.first_where(each => each.wait < waits.minimum_walk) is some(short) {
+    prove from.arrives(hub, short.arrival) and to.departs(hub, short.departure)
+    prove (short.departure - short.arrival).floor_mod(cycle) < waits.minimum_walk
+    prove not allows_walk(from, to, hub, waits.minimum_walk, cycle)
+  }
 }
