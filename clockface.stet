@@ -25,7 +25,10 @@ pub type Plan {
   pub readonly cycle: Int,
   pub readonly lines: Map<Text, Line>,
   pub readonly minimum_walks: Map<Transfer, Int>,
+  pub readonly allowed_short: Set<Transfer>,
 }
+  // Only the marked call allows a short transfer.
+  claim every method except [allow_short_transfer] { @allowed_short == old @allowed_short }
   claim @cycle > 0
   claim every _, line in @lines {
     divides(line.headway, @cycle) and not line.has_negative_time()
@@ -56,6 +59,7 @@ pub type Refusal =
   | no_departure(line: Text, hub: Text)
   | negative_walk(Transfer)
   | duplicate_transfer(Transfer)
+  | unlisted_transfer(Transfer)
 
 Refusal is Shown {
   fn text(self) -> Text {
@@ -71,6 +75,7 @@ Refusal is Shown {
       :no_departure(line, hub) => "line {line} doesn't depart from {hub}"
       :negative_walk(transfer) => "the transfer from {transfer} has a negative walk"
       :duplicate_transfer(transfer) => "the transfer from {transfer} is already listed"
+      :unlisted_transfer(transfer) => "the transfer from {transfer} isn't listed"
     }
   }
 }
@@ -79,10 +84,12 @@ Refusal is Shown {
 pub fn Plan.new(cycle: Int) -> Plan fails Refusal {
   claim fails == (cycle <= 0)
   claim if succeeds { result.cycle == cycle and result.lines.is_empty() }
-  claim if succeeds { result.minimum_walks.is_empty() }
+  claim if succeeds {
+    result.minimum_walks.is_empty() and result.allowed_short.is_empty()
+  }
 
   if cycle <= 0 { fail :cycle_not_positive(cycle) }
-  Plan { cycle, lines: Map(), minimum_walks: Map() }
+  Plan { cycle, lines: Map(), minimum_walks: Map(), allowed_short: Set() }
 }
 
 // Adds a line, whose headway has to divide the cycle.
@@ -142,21 +149,38 @@ pub fn Plan.add_transfer(edit self, transfer: Transfer, minimum_walk: Int) fails
   @minimum_walks[transfer] = minimum_walk
 }
 
+// Lets one listed transfer be shorter than its minimum walk, as for a change across a platform.
+// The timetable still has its walk and its real waits, so `Waits.is_short` shows where it's short.
+pub restricted fn Plan.allow_short_transfer(edit self, transfer: Transfer) fails Refusal {
+  weakens "Passengers on this transfer may have less than its minimum walk, or no time at all."
+  claim succeeds == @minimum_walks.has(transfer)
+  claim every other: Transfer {
+    @allowed_short.has(other)
+      == ((old @allowed_short).has(other) or (succeeds and other == transfer))
+  }
+
+  claim identical(self, Plan { ..old self, allowed_short: @allowed_short })
+
+  if not @minimum_walks.has(transfer) { fail :unlisted_transfer(transfer) }
+  @allowed_short.add(transfer)
+}
+
 // Builds every line's times and every transfer's waits, or fails with all the pairs that can't
 // meet.
 pub fn Plan.build(self) -> Timetable fails CantMeet {
   claim if succeeds { result.follows(self) }
 
-  // Nobody misses a train for want of time to walk to it.
+  // Nobody misses a train for want of time to walk to it, unless the marked call allowed that.
   claim if succeeds {
     every transfer, walk in @minimum_walks {
-      allows_walk(
-        result.lines[transfer.from],
-        result.lines[transfer.to],
-        transfer.hub,
-        walk,
-        @cycle,
-      )
+      @allowed_short.has(transfer)
+        or allows_walk(
+          result.lines[transfer.from],
+          result.lines[transfer.to],
+          transfer.hub,
+          walk,
+          @cycle,
+        )
     }
   }
 
@@ -168,7 +192,9 @@ pub fn Plan.build(self) -> Timetable fails CantMeet {
 
   times = @line_times()
   waits = @transfer_waits(times)
-  prove every transfer, found in waits { found.is_short() == @cant_meet(transfer, times) } by {
+  prove every transfer, found in waits {
+    @allowed_short.has(transfer) or found.is_short() == @cant_meet(transfer, times)
+  } by {
     transfers.short_means_no_time_to_walk(
       found,
       times[transfer.from],
@@ -179,7 +205,7 @@ pub fn Plan.build(self) -> Timetable fails CantMeet {
   }
 
   var pairs = copy waits
-  pairs.retain((_, found) => found.is_short())
+  pairs.retain((transfer, found) => found.is_short() and not @allowed_short.has(transfer))
   if not pairs.is_empty() { fail CantMeet { pairs } }
   Timetable { cycle: @cycle, lines: times, transfers: waits }
 }
@@ -247,7 +273,8 @@ spec fn Plan.has_waits(self, waits: Map<Transfer, Waits>, times: Map<Text, LineT
 }
 
 spec fn Plan.cant_meet(self, transfer: Transfer, times: Map<Text, LineTimes>) -> Bool {
-  @minimum_walks.get(transfer) is some(walk)
+  not @allowed_short.has(transfer)
+    and @minimum_walks.get(transfer) is some(walk)
     and times.get(transfer.from) is some(from)
     and times.get(transfer.to) is some(to)
     and not allows_walk(from, to, transfer.hub, walk, @cycle)

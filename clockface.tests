@@ -188,3 +188,38 @@ test "every pair that can't meet is reported, and no other" {
 test "a pair with no listed transfer isn't checked" {
   expect plan_with(branch(first_departure: 28)).build().transfers.is_empty()
 }
+
+test "the marked call allows a short transfer, which keeps its walk and its real waits" {
+  var plan = plan_with(branch(first_departure: 0))
+  plan.add_transfer(onto_branch, minimum_walk: 4)
+  plan.allow_short_transfer(onto_branch)
+  plan.allow_short_transfer(onto_branch)  // Saying it twice does no harm.
+  waits = plan.build().transfers[onto_branch]
+  expect waits.is_short() and waits.minimum_walk == 4
+  expect waits.connections.map(each => each.wait) == [2, 2]
+}
+
+test "the marked call doesn't cover another hub, another line or the opposite change" {
+  var plan = plan_with(Line { ..intercity(), name: "RE" })
+  plan.add_line(branch(first_departure: 0))
+  allowed = Transfer { hub: "Olten", from: "IC", to: "RE" }
+  opposite = Transfer { hub: "Olten", from: "RE", to: "IC" }
+  for transfer in [allowed, opposite, onto_branch] { plan.add_transfer(transfer, minimum_walk: 5) }
+
+  legs = [Leg { to: "Olten", running_time: 1 }, Leg { to: "Aarau", running_time: 1 }]
+  plan.add_line(Line { name: "bus", headway: 1, first_departure: 0, origin: "Bern", legs })
+  at_olten = Transfer { hub: "Olten", from: "IC", to: "bus" }
+  at_bern = Transfer { ..at_olten, hub: "Bern" }
+  for transfer in [at_olten, at_bern] { plan.add_transfer(transfer, minimum_walk: 5) }
+
+  plan.allow_short_transfer(allowed)
+  plan.allow_short_transfer(at_olten)
+  expect pairs_that_cant_meet(plan) == [opposite, onto_branch, at_bern]
+}
+
+test "a transfer can't be allowed before it's listed" {
+  var plan = plan_with(branch(first_departure: 0))
+  expect plan.allow_short_transfer(onto_branch) fails :unlisted_transfer(onto_branch)
+  plan.add_transfer(onto_branch, minimum_walk: 4)
+  expect pairs_that_cant_meet(plan) == [onto_branch]
+}
