@@ -223,3 +223,16 @@ test "a transfer can't be allowed before it's listed" {
   plan.add_transfer(onto_branch, minimum_walk: 4)
   expect pairs_that_cant_meet(plan) == [onto_branch]
 }
+
+test "the largest times don't overflow" {
+  largest = Int.max_value()
+  leg = Leg { to: "Olten", running_time: largest - 1, dwell: largest - 1 }
+  var plan = Plan.new(largest)
+  plan.add_line(Line { ..intercity(headway: largest), first_departure: largest, legs: [leg, leg] })
+  plan.add_line(branch(first_departure: largest - 4, headway: largest))
+  plan.add_transfer(onto_branch, minimum_walk: largest - 3)
+  expect plan.build().transfers[onto_branch].connections == [
+    Connection { arrival: largest - 3, departure: largest - 4, wait: largest - 1 },
+    Connection { arrival: largest - 1, departure: largest - 4, wait: largest - 3 },
+  ]
+}
