@@ -204,8 +204,7 @@ pub fn Plan.build(self) -> Timetable fails CantMeet {
     )
   }
 
-  var pairs = copy waits
-  pairs.retain((transfer, found) => found.is_short() and not @allowed_short.has(transfer))
+  pairs = @unallowed_short(waits)
   if not pairs.is_empty() { fail CantMeet { pairs } }
   Timetable { cycle: @cycle, lines: times, transfers: waits }
 }
@@ -248,6 +247,23 @@ fn Plan.transfer_waits(self, times: Map<Text, LineTimes>) -> Map<Transfer, Waits
   }
 
   waits
+}
+
+// Picks out the transfers that are short, and that the marked call didn't name.
+fn Plan.unallowed_short(self, waits: Map<Transfer, Waits>) -> Map<Transfer, Waits> {
+  claim every transfer: Transfer {
+    result.has(transfer)
+      == (waits.get(transfer) is some(found)
+        and found.is_short()
+        and not @allowed_short.has(transfer))
+  }
+
+  var short = Map<Transfer, Waits>()
+  for transfer, found in waits {
+    if found.is_short() and not @allowed_short.has(transfer) { short[transfer] = found }
+  }
+
+  short
 }
 
 // The timetable has just the plan's lines and transfers, with the right times and waits.
