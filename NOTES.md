@@ -21,3 +21,13 @@
 5. Nothing but the marked call allows a short transfer, and it allows only the one that it names.
 6. Each wait in the timetable is the real time from an arrival to the next departure.
 7. If I get no timetable, I'm told every pair that can't meet, and no pair that can.
+
+## Other rules
+- A first departure may be past the end of the cycle. With a cycle of 60, minute 370 (06:10) is :10.
+  The timetable repeats, so it also has the trains before that one.
+- Running times, dwells and walks may be 0, and may be longer than the cycle.
+- A dwell on a line's last leg has no effect.
+- A line may call at a stop more than once. A transfer there counts all its arrivals and departures.
+- A transfer may be from a line to itself, as at the end of a ring line.
+- A transfer can be listed only once, and only after both of its lines have been added.
+- Names of lines and stops are compared exactly, so "Olten" and "olten" are different stops.
