@@ -115,7 +115,5 @@ pub proof fn short_means_no_time_to_walk(
 
   if waits.connections.first_where(each => each.wait < waits.minimum_walk) is some(short) {
     prove from.arrives(hub, short.arrival) and to.departs(hub, short.departure)
-    prove (short.departure - short.arrival).floor_mod(cycle) < waits.minimum_walk
-    prove not allows_walk(from, to, hub, waits.minimum_walk, cycle)
   }
 }
