@@ -1,0 +1,97 @@
+#!/bin/sh
+# Adds the package to a new program, and checks what only an importer can see: README.md's example
+# runs, and the marked call is marked and can be banned.
+set -eu
+
+readme=$PWD/README.md
+work=$(mktemp -d)
+trap 'rm -rf "$work"' EXIT
+
+# Only the sources are copied, since `stet add` would run the tests again.
+mkdir -p "$work/package" "$work/program/src"
+cp ./*.stet "$work/package"
+cd "$work/program"
+head -n 1 ../package/package.stet > package.stet
+stet add ../package transit/clockface > ../said 2>&1 || { cat ../said; exit 1; }
+cp package.stet ../no-limits
+
+fail() {
+  echo "FAILED: $1"
+  cat ../said
+  exit 1
+}
+
+# accepted WHAT
+accepted() { stet check > ../said 2>&1 || fail "$1 should be accepted"; }
+
+# refused WHAT PATTERN. The pattern keeps some other error from passing for the right one.
+refused() {
+  if stet check > ../said 2>&1; then fail "$1 should be refused"; fi
+  grep -q "$2" ../said || fail "$1 was refused for another reason"
+}
+
+limit() { { cat ../no-limits; printf '\nlimits src/main.stet\n  %s\n' "$1"; } > package.stet; }
+
+no_limit() { cp ../no-limits package.stet; }
+
+# Writes a main that runs one statement on a plan. A second argument is one more import.
+main_with() {
+  cat > src/main.stet <<STET
+import transit/clockface { Plan, Transfer }
+${2:-}
+
+const change = Transfer { hub: "Olten", from: "IC", to: "S3" }
+
+fn main() {
+  var plan = Plan.new(cycle: 60)
+  $1
+}
+STET
+}
+
+# These come from README.md itself, so that it can't drift from what works.
+: > ../said
+ban=$(grep '^    nobody may use ' "$readme" | cut -c 5-)
+keep=$(grep '^    only src/exceptions may use ' "$readme" | cut -c 5-)
+[ -n "$ban" ] && [ -n "$keep" ] || fail "README.md should have both lines for limits"
+sed -n '/^```stet$/,/^```$/p' "$readme" | grep -v '^```' > src/main.stet
+
+# The example makes every other call, so none of those needs the marked one.
+for line in "$ban" "nobody may use other opt-outs"; do
+  limit "$line"
+  accepted "README.md's example under '$line'"
+done
+
+stet run src/main.stet > ../printed 2> ../said || fail "README.md's example should run"
+printf '[2, 32]\n28 to 33: 5 min\n58 to 3: 5 min\n' | diff - ../printed > ../said \
+  || fail "README.md's example should print what its comments say"
+
+main_with "plan.allow_short_transfer(change)"
+no_limit
+accepted "the marked call with no limits"
+for line in "$ban" "$keep"; do
+  limit "$line"
+  refused "the marked call under '$line'" "over-limits: .*Plan.allow_short_transfer"
+done
+
+# Those lines can name any function. This one only catches a function that has `weakens`.
+limit "nobody may use other opt-outs"
+refused "the marked call under a ban on opt-outs" "over-limits: .*Plan.allow_short_transfer"
+
+cat > src/exceptions.stet <<'STET'
+import transit/clockface { Plan, Transfer }
+
+pub fn allow(edit plan: Plan, change: Transfer) { plan.allow_short_transfer(change) }
+STET
+main_with "exceptions.allow(edit plan, change)" "import ./exceptions"
+limit "$keep"
+accepted "the marked call from the module that may make it"
+limit "$ban"
+refused "the marked call from another module under '$ban'" "over-limits: .*Plan.allow_short_transfer"
+
+# A `uses` list only has to name a function that's `restricted`.
+no_limit
+sed 's/) {/) uses nothing {/' src/exceptions.stet > ../edited
+mv ../edited src/exceptions.stet
+refused "the marked call under 'uses nothing'" "missing-uses: .*Plan.allow_short_transfer"
+rm src/exceptions.stet
