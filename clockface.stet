@@ -29,6 +29,18 @@ pub type Plan {
 }
   // Only the marked call allows a short transfer.
   claim every method except [allow_short_transfer] { @allowed_short == old @allowed_short }
+
+  // No method gets round it by shortening or dropping a listed walk.
+  claim every method {
+    every transfer, walk in old @minimum_walks { @minimum_walks.get(transfer) == walk }
+  }
+
+  // Nor does one change the cycle, or a line that the planner gave.
+  claim every method { @cycle == old @cycle }
+  claim every method {
+    every name, line in old @lines { @lines.get(name) == line }
+  }
+
   claim @cycle > 0
   claim every _, line in @lines {
     divides(line.headway, @cycle) and not line.has_negative_time()
