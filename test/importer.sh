@@ -1,6 +1,6 @@
 #!/bin/sh
 # Adds the package to a new program, and checks what only an importer can see: README.md's example
-# runs, and the marked call is marked and can be banned.
+# runs, the marked call is marked and can be banned, and writing to a plan can't take its place.
 set -eu
 
 readme=$PWD/README.md
@@ -37,7 +37,7 @@ no_limit() { cp ../no-limits package.stet; }
 # Writes a main that runs one statement on a plan. A second argument is one more import.
 main_with() {
   cat > src/main.stet <<STET
-import transit/clockface { Plan, Transfer }
+import transit/clockface { Plan, Timetable, Transfer }
 ${2:-}
 
 const change = Transfer { hub: "Olten", from: "IC", to: "S3" }
@@ -95,3 +95,15 @@ sed 's/) {/) uses nothing {/' src/exceptions.stet > ../edited
 mv ../edited src/exceptions.stet
 refused "the marked call under 'uses nothing'" "missing-uses: .*Plan.allow_short_transfer"
 rm src/exceptions.stet
+
+for statement in \
+  "plan.allowed_short.add(change)" \
+  "plan.minimum_walks[change] = 0" \
+  "plan = Plan { ..plan, minimum_walks: Map() }" \
+  "var timetable = plan.build(); timetable.lines.clear()" \
+  "var timetable = plan.build(); timetable.transfers.clear()" \
+  "_ = Timetable { cycle: plan.cycle, lines: Map(), transfers: Map() }"
+do
+  main_with "$statement"
+  refused "'$statement'" "private-field"
+done
