@@ -185,6 +185,57 @@ test "every pair that can't meet is reported, and no other" {
   expect pairs_that_cant_meet(plan).map(pair => pair.to) == ["S1", "S3"]
 }
 
+test "a failure's text has every short connection of every pair that can't meet, and no other" {
+  var plan = Plan.new(60)
+  plan.add_line(intercity())
+  for (name, first_departure, headway, walk) in [
+    ("S4", 29, 30, 4),
+    ("S2", 2, 30, 4),   // This has exactly its walk.
+    ("S1", 0, 60, 32),  // So does this after the first arrival, but not after the second.
+    ("S5", 28, 30, 4),  // This is allowed to be short.
+    ("S3", 28, 20, 11),
+  ] {
+    plan.add_line(Line { ..branch(first_departure, headway), name })
+    plan.add_transfer(Transfer { ..onto_branch, to: name }, walk)
+  }
+
+  plan.allow_short_transfer(Transfer { ..onto_branch, to: "S5" })
+  _ = plan.build() catch e {
+    expect "{e}" == """
+      IC to S4 at Olten: the arrival at minute 28 has 1 min for a walk of 4 min
+      IC to S4 at Olten: the arrival at minute 58 has 1 min for a walk of 4 min
+      IC to S1 at Olten: the arrival at minute 58 has 2 min for a walk of 32 min
+      IC to S3 at Olten: the arrival at minute 28 has 0 min for a walk of 11 min
+      IC to S3 at Olten: the arrival at minute 58 has 10 min for a walk of 11 min
+      """
+    return
+  }
+
+  expect false
+}
+
+test "a failure's text isn't cut short, however many pairs can't meet" {
+  var plan = Plan.new(60)
+  plan.add_line(intercity(headway: 1))
+  for number in 0..200 {
+    plan.add_line(Line { ..branch(first_departure: 0, headway: 1), name: "S{number}" })
+    plan.add_transfer(Transfer { ..onto_branch, to: "S{number}" }, minimum_walk: 4)
+  }
+
+  _ = plan.build() catch e {
+    report = "{e}"
+    expect report.lines().size == 200 * 60
+    for at, line in report.lines() {
+      expect line
+        == "IC to S{at / 60} at Olten: the arrival at minute {at % 60} has 0 min for a walk of 4 min"
+    }
+
+    return
+  }
+
+  expect false
+}
+
 test "a pair with no listed transfer isn't checked" {
   expect plan_with(branch(first_departure: 28)).build().transfers.is_empty()
 }

@@ -69,6 +69,19 @@ fn wait_for_train(arrival: Int, departures: [Int], cycle: Int) -> Connection {
   Connection { arrival, departure: now % cycle, wait: now - arrival }
 }
 
+// What a planner should be told about the pairs that can't meet.
+fn report(cant_meet: Map<Transfer, Waits>) -> Text {
+  var text = ""
+  for pair, waits in cant_meet {
+    for short in waits.connections.filter(each => each.wait < waits.minimum_walk) {
+      text.add("{pair.from} to {pair.to} at {pair.hub}: the arrival at minute {short.arrival} ")
+      text.add("has {short.wait} min for a walk of {waits.minimum_walk} min\n")
+    }
+  }
+
+  text.trim_end()
+}
+
 test "times, waits and failures match the model" (
   cycle: Cycle,
   routes: [Route; 4],
@@ -100,6 +113,7 @@ test "times, waits and failures match the model" (
 
   _ = plan.build() catch e {
     expect not cant_meet.is_empty() and e.pairs.entry_list() == cant_meet.entry_list()
+    expect "{e}" == report(cant_meet)
 
     // Allowing just those pairs has to be enough.
     for transfer in cant_meet.keys() { plan.allow_short_transfer(transfer) }
