@@ -202,6 +202,13 @@ pub fn Plan.build(self) -> Timetable fails CantMeet {
     every transfer: Transfer { pairs.has(transfer) == @cant_meet(transfer, @line_times()) }
   }
 
+  // Each of those comes with its listed walk and its real waits, at least one of which is short.
+  claim if fails CantMeet { pairs } {
+    every transfer, found in pairs {
+      @are_waits(found, transfer, @line_times()) and found.is_short()
+    }
+  }
+
   times = @line_times()
   waits = @transfer_waits(times)
   prove every transfer, found in waits {
@@ -270,6 +277,8 @@ fn Plan.unallowed_short(self, waits: Map<Transfer, Waits>) -> Map<Transfer, Wait
         and not @allowed_short.has(transfer))
   }
 
+  claim every transfer, found in result { waits.get(transfer) == found }
+
   var short = Map<Transfer, Waits>()
   for transfer, found in waits {
     if found.is_short() and not @allowed_short.has(transfer) { short[transfer] = found }
@@ -291,13 +300,22 @@ spec fn Plan.has_times(self, times: Map<Text, LineTimes>) -> Bool {
 
 spec fn Plan.has_waits(self, waits: Map<Transfer, Waits>, times: Map<Text, LineTimes>) -> Bool {
   (every transfer, _ in waits { @minimum_walks.has(transfer) })
-    and every transfer, minimum_walk in @minimum_walks {
-      waits.get(transfer) is some(found)
-        and times.get(transfer.from) is some(from)
-        and times.get(transfer.to) is some(to)
-        and found.minimum_walk == minimum_walk
-        and are_connections(found.connections, from, to, transfer.hub, @cycle)
+    and every transfer, _ in @minimum_walks {
+      waits.get(transfer) is some(found) and @are_waits(found, transfer, times)
     }
+}
+
+// These are the walk that was listed for the transfer, and the connections between its lines.
+spec fn Plan.are_waits(
+  self,
+  waits: Waits,
+  transfer: Transfer,
+  times: Map<Text, LineTimes>,
+) -> Bool {
+  @minimum_walks.get(transfer) == waits.minimum_walk
+    and times.get(transfer.from) is some(from)
+    and times.get(transfer.to) is some(to)
+    and are_connections(waits.connections, from, to, transfer.hub, @cycle)
 }
 
 spec fn Plan.cant_meet(self, transfer: Transfer, times: Map<Text, LineTimes>) -> Bool {
