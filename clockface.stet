@@ -135,8 +135,8 @@ pub fn Plan.add_line(edit self, line: Line) fails Refusal {
 // to walk. It can't be listed again, since that would be an unmarked way to shorten its walk.
 pub fn Plan.add_transfer(edit self, transfer: Transfer, minimum_walk: Int) fails Refusal {
   claim succeeds
-    == ((@lines.get(transfer.from) is some(from) and from.arrives_at(transfer.hub))
-      and (@lines.get(transfer.to) is some(to) and to.departs_from(transfer.hub))
+    == ((@lines.get(transfer.from) is some(from) and from.stops()[1..].has(transfer.hub))
+      and (@lines.get(transfer.to) is some(to) and to.stops()[..to.legs.size].has(transfer.hub))
       and minimum_walk >= 0
       and not (old @minimum_walks).has(transfer))
 
@@ -196,6 +196,11 @@ pub fn Plan.build(self) -> Timetable fails CantMeet {
     }
   }
 
+  // No transfer passes that for want of any train to change from.
+  claim if succeeds {
+    every _, found in result.transfers { not found.connections.is_empty() }
+  }
+
   // It fails only if some pair can't meet, and then names exactly those that can't.
   claim fails == any transfer, _ in @minimum_walks { @cant_meet(transfer, @line_times()) }
   claim if fails CantMeet { pairs } {
@@ -221,6 +226,10 @@ pub fn Plan.build(self) -> Timetable fails CantMeet {
       transfer.hub,
       @cycle,
     )
+  }
+
+  prove every transfer, found in waits { not found.connections.is_empty() } by {
+    lines.has_an_arrival(times[transfer.from], @lines[transfer.from], transfer.hub, @cycle)
   }
 
   pairs = @unallowed_short(waits)

@@ -25,9 +25,17 @@ pub fn Line.has_negative_time(self) -> Bool {
   @first_departure < 0 or @legs.any(leg => leg.running_time < 0 or leg.dwell < 0)
 }
 
-pub fn Line.arrives_at(self, stop: Str) -> Bool { @legs.any(leg => leg.to == stop) }
+// A line arrives at each of its stops but the first.
+pub fn Line.arrives_at(self, stop: Str) -> Bool {
+  claim result == @stops()[1..].has(stop)
 
+  @legs.any(leg => leg.to == stop)
+}
+
+// A line departs from each of its stops but the last.
 pub fn Line.departs_from(self, stop: Str) -> Bool {
+  claim result == @stops()[..@legs.size].has(stop)
+
   any at in 0..@legs.size { @stop_before(at) == stop }
 }
 
@@ -80,6 +88,9 @@ pub fn LineTimes.departures_from(self, stop: Str) -> List<Int> {
   @legs.filter(leg => leg.from == stop).flat_map(leg => leg.departures).sorted()
 }
 
+// Where the line calls, in order.
+pub spec fn Line.stops(self) -> [Text] { [@origin] + @legs.map(leg => leg.to) }
+
 pub spec fn LineTimes.arrives(self, stop: Str, minute: Int) -> Bool {
   any leg in @legs { leg.to == stop and leg.arrivals.has(minute) }
 }
@@ -116,6 +127,15 @@ pub proof fn stays_in_cycle(times: LineTimes, line: Line, stop: Str, cycle: Int)
   require times.follows(line, cycle)
   claim every minute: Int {
     if times.arrives(stop, minute) or times.departs(stop, minute) { 0 <= minute < cycle }
+  }
+}
+
+pub proof fn has_an_arrival(times: LineTimes, line: Line, stop: Str, cycle: Int) {
+  require times.follows(line, cycle), line.arrives_at(stop)
+  claim any minute: Int { times.arrives(stop, minute) }
+
+  prove every leg in times.legs {
+    if leg.to == stop { times.arrives(stop, leg.arrivals[0]) }
   }
 }
 
