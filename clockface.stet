@@ -296,6 +296,27 @@ fn Plan.unallowed_short(self, waits: Map<Transfer, Waits>) -> Map<Transfer, Wait
   short
 }
 
+// Nobody who gets off a train sees their connection leave while they're still walking to it, in
+// this cycle or any other. Unlike `build`'s claims, this doesn't rest on the timetable's lists of
+// minutes.
+pub proof fn nobody_is_left_walking(plan: Plan, transfer: Transfer, arrival: Int, departure: Int) {
+  require plan.minimum_walks.has(transfer), not plan.allowed_short.has(transfer)
+  require plan.lines[transfer.from].train_arrives(transfer.hub, arrival)
+  require plan.lines[transfer.to].train_departs(transfer.hub, departure)
+  claim if plan.build() returns _ {
+    not (arrival <= departure < arrival + plan.minimum_walks[transfer])
+  }
+
+  if plan.build() returns timetable {
+    spec from = timetable.lines[transfer.from]
+    spec to = timetable.lines[transfer.to]
+    lines.lists_every_train(from, plan.lines[transfer.from], transfer.hub, plan.cycle, arrival)
+    lines.lists_every_train(to, plan.lines[transfer.to], transfer.hub, plan.cycle, departure)
+    prove (departure.floor_mod(plan.cycle) - arrival.floor_mod(plan.cycle)).floor_mod(plan.cycle)
+      == (departure - arrival).floor_mod(plan.cycle)
+  }
+}
+
 // The timetable has just the plan's lines and transfers, with the right times and waits.
 pub spec fn Timetable.follows(self, plan: Plan) -> Bool {
   @cycle == plan.cycle and plan.has_times(@lines) and plan.has_waits(@transfers, @lines)

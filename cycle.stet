@@ -51,3 +51,19 @@ pub spec fn is_regular(minutes: [Int], headway: Int, cycle: Int) -> Bool {
     and (every i in 1..minutes.size { minutes[i] - minutes[i - 1] == headway })
     and minutes[0] + cycle - minutes[minutes.size - 1] == headway
 }
+
+// Any time that's a whole number of headways from a regular list's first minute is in the list,
+// once it's read off the clock.
+pub proof fn has_every_train(minutes: [Int], headway: Int, cycle: Int, time: Int) {
+  require is_regular(minutes, headway, cycle), headway > 0
+  require time.floor_mod(headway) == minutes[0]
+  claim minutes.has(time.floor_mod(cycle))
+
+  prove every i in 0..minutes.size { minutes[i] == minutes[0] + i * headway }
+  prove cycle == minutes.size * headway
+
+  spec train = time.floor_div(headway).floor_mod(minutes.size)
+  spec lap = time.floor_div(headway).floor_div(minutes.size)
+  prove time == lap * cycle + minutes[train]
+  prove time.floor_mod(cycle) == minutes[train]
+}

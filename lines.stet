@@ -1,6 +1,6 @@
 // A line as the planner describes it, and its times in the cycle.
 
-import ./cycle { Series, divides, is_regular }
+import ./cycle { Series, divides, has_every_train, is_regular }
 
 // A service in one direction. Its way back is another Line. All times are in whole minutes.
 pub data Line {
@@ -121,6 +121,42 @@ spec fn LegTimes.follows(self, line: Line, at: Int, cycle: Int) -> Bool {
 // When the first train starts a leg, on a clock that never wraps.
 spec fn Line.start_of_leg(self, at: Int) -> Int {
   @first_departure + @legs[..at].sum(leg => leg.running_time + leg.dwell)
+}
+
+// Whether any train, of any cycle, reaches the stop at that time on a clock that never wraps. This
+// and `train_departs` read only what the planner gave.
+pub spec fn Line.train_arrives(self, stop: Str, time: Int) -> Bool {
+  @headway > 0 and any at, leg in @legs {
+    leg.to == stop
+      and time.floor_mod(@headway) == (@start_of_leg(at) + leg.running_time).floor_mod(@headway)
+  }
+}
+
+pub spec fn Line.train_departs(self, stop: Str, time: Int) -> Bool {
+  @headway > 0 and any at in 0..@legs.size {
+    @stops()[at] == stop and time.floor_mod(@headway) == @start_of_leg(at).floor_mod(@headway)
+  }
+}
+
+pub proof fn lists_every_train(times: LineTimes, line: Line, stop: Str, cycle: Int, time: Int) {
+  require times.follows(line, cycle), cycle > 0, not line.has_negative_time()
+  claim if line.train_arrives(stop, time) { times.arrives(stop, time.floor_mod(cycle)) }
+  claim if line.train_departs(stop, time) { times.departs(stop, time.floor_mod(cycle)) }
+
+  prove every at in 0..line.legs.size { line.start_of_leg(at) >= 0 }
+  prove every leg in times.legs {
+    if time.floor_mod(line.headway) == leg.arrivals[0] { leg.arrivals.has(time.floor_mod(cycle)) }
+  } by {
+    has_every_train(leg.arrivals, line.headway, cycle, time)
+  }
+
+  prove every leg in times.legs {
+    if time.floor_mod(line.headway) == leg.departures[0] {
+      leg.departures.has(time.floor_mod(cycle))
+    }
+  } by {
+    has_every_train(leg.departures, line.headway, cycle, time)
+  }
 }
 
 pub proof fn stays_in_cycle(times: LineTimes, line: Line, stop: Str, cycle: Int) {
