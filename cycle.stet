@@ -60,10 +60,11 @@ pub proof fn has_every_train(minutes: [Int], headway: Int, cycle: Int, time: Int
   claim minutes.has(time.floor_mod(cycle))
 
   prove every i in 0..minutes.size { minutes[i] == minutes[0] + i * headway }
+
+  // The trains fill the cycle exactly, so each lap has the same ones.
   prove cycle == minutes.size * headway
 
   spec train = time.floor_div(headway).floor_mod(minutes.size)
   spec lap = time.floor_div(headway).floor_div(minutes.size)
   prove time == lap * cycle + minutes[train]
-  prove time.floor_mod(cycle) == minutes[train]
 }

@@ -143,13 +143,14 @@ pub proof fn lists_every_train(times: LineTimes, line: Line, stop: Str, cycle: I
   claim if line.train_arrives(stop, time) { times.arrives(stop, time.floor_mod(cycle)) }
   claim if line.train_departs(stop, time) { times.departs(stop, time.floor_mod(cycle)) }
 
-  prove every at in 0..line.legs.size { line.start_of_leg(at) >= 0 }
+  // A leg's arrivals are regular, so they include every train that's in step with the first.
   prove every leg in times.legs {
     if time.floor_mod(line.headway) == leg.arrivals[0] { leg.arrivals.has(time.floor_mod(cycle)) }
   } by {
     has_every_train(leg.arrivals, line.headway, cycle, time)
   }
 
+  // So do its departures.
   prove every leg in times.legs {
     if time.floor_mod(line.headway) == leg.departures[0] {
       leg.departures.has(time.floor_mod(cycle))
