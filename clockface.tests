@@ -78,8 +78,22 @@ test "a second line of the same name doesn't replace the first" {
 }
 
 test "a refusal says what's wrong" {
+  expect "{Refusal.cycle_not_positive(0)}" == "a cycle has to last at least a minute, not 0"
   expect "{Refusal.headway_does_not_divide("IC", 45, 60)}"
     == "line IC's headway of 45 min doesn't divide the cycle of 60 min"
+  expect "{Refusal.negative_time("IC")}"
+    == "line IC has a negative first departure, running time or dwell"
+  expect "{Refusal.no_legs("IC")}" == "line IC has no stop after its origin"
+  expect "{Refusal.duplicate_line("IC")}" == "there's already a line IC"
+  expect "{Refusal.unknown_line("RE")}" == "there's no line RE"
+  expect "{Refusal.no_arrival("IC", "Chur")}" == "line IC doesn't arrive at Chur"
+  expect "{Refusal.no_departure("IC", "Bern")}" == "line IC doesn't depart from Bern"
+  expect "{Refusal.negative_walk(onto_branch)}"
+    == "the transfer from IC to S3 at Olten has a negative walk"
+  expect "{Refusal.duplicate_transfer(onto_branch)}"
+    == "the transfer from IC to S3 at Olten is already listed"
+  expect "{Refusal.unlisted_transfer(onto_branch)}"
+    == "the transfer from IC to S3 at Olten isn't listed"
 }
 
 // A line that starts at Olten, where the intercity arrives at :28 and :58 and leaves at :02 and
