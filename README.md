@@ -66,19 +66,35 @@ these lines in the limits of its package.stet:
 ## What's proved
 - A line is accepted exactly when its headway is positive and divides the cycle, it has a new name
   and at least one leg, and none of its times is negative.
+- A transfer is accepted exactly when its first line arrives at the hub, its second departs from
+  there, its walk isn't negative and it isn't listed yet.
 - At both ends of every leg, a line's trains are exactly one headway apart, including across the
   cycle's wrap. Their minutes follow from the first departure, running times and dwells.
 - On a listed transfer, no train leaves less than the minimum walk after one arrives, unless the
-  marked call named that hub and pair. No other call allows a short transfer, or changes a listed walk.
-- Every minute at which a transfer's first line arrives has a connection, whose wait is the time
-  until the other line's next departure.
-- Building fails only if some pair can't meet, and then names exactly the pairs that can't.
+  marked call named that hub and pair. That's proved of the timetable's minutes, and again of the
+  trains that your figures describe, on a clock that never wraps.
+- The marked call allows only the transfer that it names, and no other method that edits a plan
+  allows one. No such method changes the cycle, or changes or drops a line or a listed walk. A method
+  that's added later has to prove that too.
+- Every transfer has at least one connection. Every minute at which its first line arrives has one,
+  whose wait is the time until the other line's next departure.
+- Building fails exactly when some pair can't meet, and then `pairs` has just the pairs that can't,
+  each with its listed walk and its real waits.
 - The arithmetic on minutes never overflows, however large they are.
 
-## What's only tested
-The order of lines, transfers and connections; that two trains arriving in the same minute get a
-connection each; the waits inside a `CantMeet`; finding whether a transfer's lines call at its hub;
-and which refusal you get. Most of that is compared with a slow model on generated plans. Two of
-the messages' wordings are tested too.
+The proofs take your figures as given. They say nothing of a transfer that you didn't list, and
+can't tell that a walk you listed is too low.
 
-A timetable lists every train in the cycle at every stop, and only memory limits its size.
+They also assume that there's enough memory. A timetable lists every train in the cycle at every
+stop, so a huge cycle with a short headway makes `build` panic or run out of memory. No rule above
+relies on a check at run time.
+
+## What's only tested
+- That the marked call is marked, that the `nobody` and `only` lines above ban it or keep it to
+  one module, and that the example runs. test/importer.sh tries those from an importing program.
+- That there's no way round the proved calls. test/importer.sh tries to write to a plan and a
+  timetable, and test/interface.sh looks for any other public function that returns or changes one.
+- The text of a `CantMeet`, which has a line for each short connection of every pair.
+- The order of lines, transfers and connections, and that two trains arriving in the same minute get
+  a connection each. These and that text are compared with a slow model on generated plans.
+- Which refusal you get, and its wording.
