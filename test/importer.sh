@@ -3,16 +3,15 @@
 # runs, the marked call is marked and can be banned, and writing to a plan can't take its place.
 set -eu
 
-readme=$PWD/README.md
+package=$PWD
+readme=$package/README.md
 work=$(mktemp -d)
 trap 'rm -rf "$work"' EXIT
 
-# Only the sources are copied, since `stet add` would run the tests again.
-mkdir -p "$work/package" "$work/program/src"
-cp ./*.stet "$work/package"
+mkdir -p "$work/program/src"
 cd "$work/program"
-head -n 1 ../package/package.stet > package.stet
-stet add ../package transit/clockface > ../said 2>&1 || { cat ../said; exit 1; }
+head -n 1 "$package/package.stet" > package.stet
+stet add "$package" transit/clockface > ../said 2>&1 || { cat ../said; exit 1; }
 cp package.stet ../no-limits
 
 fail() {
