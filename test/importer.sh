@@ -106,3 +106,15 @@ do
   main_with "$statement"
   refused "'$statement'" "private-field"
 done
+
+# Only `add_line` refuses a headway, so a line's times mustn't be on offer without it.
+cat > src/main.stet <<'STET'
+import transit/clockface { Leg, Line }
+
+fn main() {
+  legs = [Leg { to: "Olten", running_time: 12 }]
+  line = Line { name: "IC", headway: 45, first_departure: 0, origin: "Aarau", legs }
+  Console.print("{line.times(cycle: 60).departures_from("Aarau")}")
+}
+STET
+refused "asking a line for its times" "not-public: .*line.times"
