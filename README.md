@@ -93,7 +93,8 @@ relies on a check at run time.
 - That the marked call is marked, that the `nobody` and `only` lines above ban it or keep it to
   one module, and that the example runs. test/importer.sh tries those from an importing program.
 - That there's no way round the proved calls. test/importer.sh tries to write to a plan and a
-  timetable, and test/interface.sh looks for any other public function that returns or changes one.
+  timetable. test/interface.sh looks for any other public function that returns or changes one, or
+  gives out times or waits, and for any with a `require`, which could crash its caller.
 - The text of a `CantMeet`, which has a line for each short connection of every pair.
 - The order of lines, transfers and connections, and that two trains arriving in the same minute get
   a connection each. These and that text are compared with a slow model on generated plans.

@@ -46,8 +46,9 @@ fn Line.stop_before(self, at: Int) -> Str {
   if at == 0 { @origin } else { @legs[at - 1].to }
 }
 
-// Works out when the line's trains leave and reach each of its stops.
-pub fn Line.times(self, cycle: Int) -> LineTimes {
+// Works out when the line's trains leave and reach each of its stops. It's only for a line that a
+// plan has accepted, so importers can't call it.
+internal fn Line.times(self, cycle: Int) -> LineTimes {
   proved require divides(@headway, cycle), not @has_negative_time()
   claim result.follows(self, cycle)
 
