@@ -99,6 +99,7 @@ for statement in \
   "plan.allowed_short.add(change)" \
   "plan.minimum_walks[change] = 0" \
   "plan = Plan { ..plan, minimum_walks: Map() }" \
+  "var timetable = plan.build(); timetable.cycle = 45" \
   "var timetable = plan.build(); timetable.lines.clear()" \
   "var timetable = plan.build(); timetable.transfers.clear()" \
   "_ = Timetable { cycle: plan.cycle, lines: Map(), transfers: Map() }"
