@@ -96,6 +96,8 @@ relies on a check at run time.
   timetable. test/interface.sh looks for any other public function that returns or changes one, or
   gives out times or waits, and for any with a `require`, which could crash its caller.
 - The text of a `CantMeet`, which has a line for each short connection of every pair.
-- The order of lines, transfers and connections, and that two trains arriving in the same minute get
-  a connection each. These and that text are compared with a slow model on generated plans.
+- That each train is listed exactly once in a transfer's connections, in `arrivals_at` and in
+  `departures_from`, even if two share a minute. The proofs only say which minutes are there.
+- The order of lines, transfers and connections. That, the listing and the text are compared with a
+  slow model on generated plans.
 - Which refusal you get, and its wording.
