@@ -261,6 +261,7 @@ fn Plan.transfer_waits(self, times: Map<Text, LineTimes>) -> Map<Transfer, Waits
             times[done.from],
             times[done.to],
             done.hub,
+            0,
             @cycle,
           ))
     }
@@ -270,7 +271,7 @@ fn Plan.transfer_waits(self, times: Map<Text, LineTimes>) -> Map<Transfer, Waits
     proof lines.stays_in_cycle(from, @lines[transfer.from], transfer.hub, @cycle)
     proof lines.stays_in_cycle(to, @lines[transfer.to], transfer.hub, @cycle)
     proof lines.has_a_departure(to, @lines[transfer.to], transfer.hub, @cycle)
-    connections = connect(from, to, transfer.hub, @cycle)
+    connections = connect(from, to, transfer.hub, 0, @cycle)
     waits[transfer] = Waits { minimum_walk, connections }
   }
 
@@ -345,7 +346,7 @@ spec fn Plan.are_waits(
   @minimum_walks.get(transfer) == waits.minimum_walk
     and times.get(transfer.from) is some(from)
     and times.get(transfer.to) is some(to)
-    and are_connections(waits.connections, from, to, transfer.hub, @cycle)
+    and are_connections(waits.connections, from, to, transfer.hub, 0, @cycle)
 }
 
 spec fn Plan.cant_meet(self, transfer: Transfer, times: Map<Text, LineTimes>) -> Bool {

@@ -43,37 +43,57 @@ CantMeet is Shown {
   }
 }
 
-// Pairs each of one line's arrivals at a hub with another line's next departure from there.
-pub fn connect(from: LineTimes, to: LineTimes, hub: Str, cycle: Int) -> List<Connection> {
+// Pairs each of one line's arrivals at a hub with another line's first departure from there that's
+// at least `least_wait` minutes later. With 0, that's the very next departure.
+pub fn connect(
+  from: LineTimes,
+  to: LineTimes,
+  hub: Str,
+  least_wait: Int,
+  cycle: Int,
+) -> List<Connection> {
   proved require cycle > 0, any minute: Int { to.departs(hub, minute) }
+  proved require 0 <= least_wait <= Int.max_value() - cycle
   proved require every minute: Int {
     if from.arrives(hub, minute) or to.departs(hub, minute) { 0 <= minute < cycle }
   }
 
-  claim are_connections(result, from, to, hub, cycle)
+  claim are_connections(result, from, to, hub, least_wait, cycle)
 
   departures = to.departures_from(hub)
-  from.arrivals_at(hub).map(arrival => next_connection(arrival, departures, cycle))
+  from.arrivals_at(hub).map(arrival => first_connection(arrival, departures, least_wait, cycle))
 }
 
-fn next_connection(arrival: Int, departures: [Int], cycle: Int) -> Connection {
+fn first_connection(arrival: Int, departures: [Int], least_wait: Int, cycle: Int) -> Connection {
   proved require 0 <= arrival < cycle, departures.size > 0, departures.is_sorted()
+  proved require 0 <= least_wait <= Int.max_value() - cycle
   proved require every minute in departures { 0 <= minute < cycle }
   claim result.arrival == arrival and departures.has(result.departure)
-  claim result.wait == (result.departure - arrival).floor_mod(cycle)
-  claim every minute in departures { (minute - arrival).floor_mod(cycle) >= result.wait }
+  claim result.wait == wait_for(arrival, result.departure, least_wait, cycle)
+  claim every minute in departures { wait_for(arrival, minute, least_wait, cycle) >= result.wait }
 
-  missed = departures.partition_point(minute => minute < arrival)
+  ready = (arrival + least_wait) % cycle
+  missed = departures.partition_point(minute => minute < ready)
   departure = if missed < departures.size { departures[missed] } else { departures[0] }
-  Connection { arrival, departure, wait: minutes_between(arrival, departure, cycle) }
+  Connection { arrival, departure, wait: least_wait + minutes_between(ready, departure, cycle) }
 }
 
-// Every arrival is listed, and nothing else is, each with the departure that comes soonest.
+// The time from an arrival until the clock first shows a departure's minute, once `least_wait`
+// minutes have gone by.
+spec fn wait_for(arrival: Int, departure: Int, least_wait: Int, cycle: Int) -> Int {
+  require cycle > 0
+
+  least_wait + (departure - arrival - least_wait).floor_mod(cycle)
+}
+
+// Every arrival is listed, and nothing else is, each with the departure that comes soonest once
+// `least_wait` minutes have gone by.
 pub spec fn are_connections(
   connections: [Connection],
   from: LineTimes,
   to: LineTimes,
   hub: Str,
+  least_wait: Int,
   cycle: Int,
 ) -> Bool {
   cycle > 0
@@ -82,10 +102,10 @@ pub spec fn are_connections(
     })
     and every connection in connections {
       to.departs(hub, connection.departure)
-        and connection.wait == (connection.departure - connection.arrival).floor_mod(cycle)
+        and connection.wait == wait_for(connection.arrival, connection.departure, least_wait, cycle)
         and every minute: Int {
           if to.departs(hub, minute) {
-            (minute - connection.arrival).floor_mod(cycle) >= connection.wait
+            wait_for(connection.arrival, minute, least_wait, cycle) >= connection.wait
           }
         }
     }
@@ -110,7 +130,7 @@ pub proof fn short_means_no_time_to_walk(
   hub: Str,
   cycle: Int,
 ) {
-  require are_connections(waits.connections, from, to, hub, cycle)
+  require are_connections(waits.connections, from, to, hub, 0, cycle)
   claim waits.is_short() == not allows_walk(from, to, hub, waits.minimum_walk, cycle)
 
   if waits.connections.first_where(each => each.wait < waits.minimum_walk) is some(short) {
