@@ -9,7 +9,7 @@ must only panic explicitly
 
 import ./cycle { divides }
 import ./lines
-import ./transfers { allows_walk, are_connections, connect }
+import ./transfers { allows_walk, are_connections, connect, strands_someone }
 
 pub type Line = lines.Line
 pub type Leg = lines.Leg
@@ -25,6 +25,7 @@ pub type Plan {
   pub readonly cycle: Int,
   pub readonly lines: Map<Text, Line>,
   pub readonly minimum_walks: Map<Transfer, Int>,
+  pub readonly longest_waits: Map<Transfer, Int>,  // Just for the transfers that have one.
   pub readonly allowed_short: Set<Transfer>,
 }
   // Only the marked call allows a short transfer.
@@ -33,6 +34,13 @@ pub type Plan {
   // No method gets round it by shortening or dropping a listed walk.
   claim every method {
     every transfer, walk in old @minimum_walks { @minimum_walks.get(transfer) == walk }
+  }
+
+  // Nor does one add, change or drop the longest wait of a transfer that's already listed.
+  claim every method {
+    every transfer, _ in old @minimum_walks {
+      @longest_waits.get(transfer) == (old @longest_waits).get(transfer)
+    }
   }
 
   // Nor does one change the cycle, or a line that the planner gave.
@@ -50,6 +58,11 @@ pub type Plan {
       and from.arrives_at(transfer.hub)
       and @lines.get(transfer.to) is some(to)
       and to.departs_from(transfer.hub)
+  }
+  claim every transfer, longest in @longest_waits {
+    @minimum_walks.get(transfer) is some(walk)
+      and 0 <= walk <= longest
+      and walk + @cycle <= Int.max_value()
   }
 
 // One cycle of a plan's trains. Its lines and transfers are in the order that they were added.
@@ -92,16 +105,32 @@ Refusal is Shown {
   }
 }
 
+// Why a transfer couldn't have a longest wait. These aren't cases of Refusal, since a program that
+// matches every one of those would stop compiling.
+pub type WaitRefusal = longest_wait_below_walk(Transfer) | walk_too_long(Transfer)
+
+WaitRefusal is Shown {
+  fn text(self) -> Text {
+    match self {
+      :longest_wait_below_walk(transfer) =>
+        "the transfer from {transfer} has a longest wait below its walk"
+      :walk_too_long(transfer) => "the transfer from {transfer} has a walk that's too long"
+    }
+  }
+}
+
 // Starts a plan for a timetable that repeats every `cycle` minutes.
 pub fn Plan.new(cycle: Int) -> Plan fails Refusal {
   claim fails == (cycle <= 0)
   claim if succeeds { result.cycle == cycle and result.lines.is_empty() }
   claim if succeeds {
-    result.minimum_walks.is_empty() and result.allowed_short.is_empty()
+    result.minimum_walks.is_empty()
+      and result.longest_waits.is_empty()
+      and result.allowed_short.is_empty()
   }
 
   if cycle <= 0 { fail :cycle_not_positive(cycle) }
-  Plan { cycle, lines: Map(), minimum_walks: Map(), allowed_short: Set() }
+  Plan { cycle, lines: Map(), minimum_walks: Map(), longest_waits: Map(), allowed_short: Set() }
 }
 
 // Adds a line, whose headway has to divide the cycle.
@@ -134,14 +163,9 @@ pub fn Plan.add_line(edit self, line: Line) fails Refusal {
 // Lists a transfer between two lines that are already in the plan, with the minutes that it takes
 // to walk. It can't be listed again, since that would be an unmarked way to shorten its walk.
 pub fn Plan.add_transfer(edit self, transfer: Transfer, minimum_walk: Int) fails Refusal {
-  claim succeeds
-    == ((@lines.get(transfer.from) is some(from) and from.stops()[1..].has(transfer.hub))
-      and (@lines.get(transfer.to) is some(to) and to.stops()[..to.legs.size].has(transfer.hub))
-      and minimum_walk >= 0
-      and not (old @minimum_walks).has(transfer))
-
+  claim succeeds == (old self).can_list(transfer, minimum_walk)
   claim if succeeds {
-    @minimum_walks.get(transfer) == minimum_walk
+    @minimum_walks.get(transfer) == minimum_walk and not @longest_waits.has(transfer)
   } else {
     identical(self, old self)
   }
@@ -152,17 +176,63 @@ pub fn Plan.add_transfer(edit self, transfer: Transfer, minimum_walk: Int) fails
 
   claim identical(self, Plan { ..old self, minimum_walks: @minimum_walks })
 
+  @check_transfer(transfer, minimum_walk)
+  @minimum_walks[transfer] = minimum_walk
+}
+
+// Lists a transfer whose passengers take the first train that they can walk to, and pass over any
+// that leaves sooner. Its lines can't meet if a wait, including the walk, is over `longest_wait`.
+pub fn Plan.add_transfer_with_longest_wait(
+  edit self,
+  transfer: Transfer,
+  minimum_walk: Int,
+  longest_wait: Int,
+) fails Refusal | WaitRefusal {
+  claim succeeds
+    == ((old self).can_list(transfer, minimum_walk)
+      and longest_wait >= minimum_walk
+      and minimum_walk + @cycle <= Int.max_value())
+
+  claim if succeeds {
+    @minimum_walks.get(transfer) == minimum_walk and @longest_waits.get(transfer) == longest_wait
+  } else {
+    identical(self, old self)
+  }
+
+  claim every other: Transfer {
+    other == transfer
+      or (@minimum_walks.get(other) == (old @minimum_walks).get(other)
+        and @longest_waits.get(other) == (old @longest_waits).get(other))
+  }
+
+  claim identical(self, Plan {
+    ..old self,
+    minimum_walks: @minimum_walks,
+    longest_waits: @longest_waits,
+  })
+
+  @check_transfer(transfer, minimum_walk)
+  if longest_wait < minimum_walk { fail WaitRefusal.longest_wait_below_walk(transfer) }
+
+  // A wait can be almost a cycle longer than the walk, and has to fit in an Int.
+  if minimum_walk > Int.max_value() - @cycle { fail WaitRefusal.walk_too_long(transfer) }
+  @minimum_walks[transfer] = minimum_walk
+  @longest_waits[transfer] = longest_wait
+}
+
+// Refuses a transfer that can't be listed, with or without a longest wait.
+fn Plan.check_transfer(self, transfer: Transfer, minimum_walk: Int) fails Refusal {
   from = @lines.get(transfer.from) else fail :unknown_line(transfer.from)
   to = @lines.get(transfer.to) else fail :unknown_line(transfer.to)
   if not from.arrives_at(transfer.hub) { fail :no_arrival(transfer.from, transfer.hub) }
   if not to.departs_from(transfer.hub) { fail :no_departure(transfer.to, transfer.hub) }
   if minimum_walk < 0 { fail :negative_walk(transfer) }
   if @minimum_walks.has(transfer) { fail :duplicate_transfer(transfer) }
-  @minimum_walks[transfer] = minimum_walk
 }
 
 // Lets one listed transfer be shorter than its minimum walk, as for a change across a platform.
 // The timetable still has its walk and its real waits, so `Waits.is_short` shows where it's short.
+// Each arrival then connects with the very next departure, and any longest wait still holds.
 pub restricted fn Plan.allow_short_transfer(edit self, transfer: Transfer) fails Refusal {
   weakens "Passengers on this transfer may have less than its minimum walk, or no time at all."
   claim succeeds == @minimum_walks.has(transfer)
@@ -182,10 +252,12 @@ pub restricted fn Plan.allow_short_transfer(edit self, transfer: Transfer) fails
 pub fn Plan.build(self) -> Timetable fails CantMeet {
   claim if succeeds { result.follows(self) }
 
-  // Nobody misses a train for want of time to walk to it, unless the marked call allowed that.
+  // Nobody misses a train for want of time to walk to it, unless the marked call allowed that,
+  // or a longest wait sends them to a later one.
   claim if succeeds {
     every transfer, walk in @minimum_walks {
       @allowed_short.has(transfer)
+        or @longest_waits.has(transfer)
         or allows_walk(
           result.lines[transfer.from],
           result.lines[transfer.to],
@@ -196,7 +268,18 @@ pub fn Plan.build(self) -> Timetable fails CantMeet {
     }
   }
 
-  // No transfer passes that for want of any train to change from.
+  // Nobody is sent to a train that they can't walk to, unless the marked call allowed that. And
+  // whatever it allowed, nobody waits for more than the longest wait.
+  claim if succeeds {
+    every transfer, found in result.transfers {
+      every connection in found.connections {
+        (@allowed_short.has(transfer) or connection.wait >= @minimum_walks[transfer])
+          and if @longest_waits.get(transfer) is some(longest) { connection.wait <= longest }
+      }
+    }
+  }
+
+  // No transfer passes those for want of any train to change from.
   claim if succeeds {
     every _, found in result.transfers { not found.connections.is_empty() }
   }
@@ -207,17 +290,21 @@ pub fn Plan.build(self) -> Timetable fails CantMeet {
     every transfer: Transfer { pairs.has(transfer) == @cant_meet(transfer, @line_times()) }
   }
 
-  // Each of those comes with its listed walk and its real waits, at least one of which is short.
+  // Each of those comes with its listed figures and its real waits. At least one wait is over its
+  // longest wait, or is short if it has none.
   claim if fails CantMeet { pairs } {
     every transfer, found in pairs {
-      @are_waits(found, transfer, @line_times()) and found.is_short()
+      @are_waits(found, transfer, @line_times())
+        and if @longest_waits.has(transfer) { found.is_too_long() } else { found.is_short() }
     }
   }
 
   times = @line_times()
   waits = @transfer_waits(times)
   prove every transfer, found in waits {
-    @allowed_short.has(transfer) or found.is_short() == @cant_meet(transfer, times)
+    if not @longest_waits.has(transfer) {
+      @is_at_fault(transfer, found) == @cant_meet(transfer, times)
+    }
   } by {
     transfers.short_means_no_time_to_walk(
       found,
@@ -228,11 +315,24 @@ pub fn Plan.build(self) -> Timetable fails CantMeet {
     )
   }
 
+  prove every transfer, found in waits {
+    if @longest_waits.has(transfer) { @is_at_fault(transfer, found) == @cant_meet(transfer, times) }
+  } by {
+    transfers.too_long_means_stranded(
+      found,
+      times[transfer.from],
+      times[transfer.to],
+      transfer.hub,
+      @least_wait(transfer),
+      @cycle,
+    )
+  }
+
   prove every transfer, found in waits { not found.connections.is_empty() } by {
     lines.has_an_arrival(times[transfer.from], @lines[transfer.from], transfer.hub, @cycle)
   }
 
-  pairs = @unallowed_short(waits)
+  pairs = @pairs_at_fault(waits)
   if not pairs.is_empty() { fail CantMeet { pairs } }
   Timetable { cycle: @cycle, lines: times, transfers: waits }
 }
@@ -241,7 +341,17 @@ fn Plan.line_times(self) -> Map<Text, LineTimes> {
   claim @has_times(result)
 
   var times = Map<Text, LineTimes>()
-  for name, line in @lines { times[name] = line.times(@cycle) }
+  for name, line in @lines {
+    // The prover can find these for itself, but only by a long search.
+    invariant times.size + _rest.size() == @lines.size
+    invariant every done, _ in times { not _rest.has(done) }
+    invariant every done, given in @lines {
+      _rest.has(done) or (times.get(done) is some(found) and found.follows(given, @cycle))
+    }
+
+    times[name] = line.times(@cycle)
+  }
+
   times
 }
 
@@ -256,12 +366,13 @@ fn Plan.transfer_waits(self, times: Map<Text, LineTimes>) -> Map<Transfer, Waits
       _rest.has(done)
         or (waits.get(done) is some(found)
           and found.minimum_walk == walk
+          and found.longest_wait == @longest_waits.get(done)
           and are_connections(
             found.connections,
             times[done.from],
             times[done.to],
             done.hub,
-            0,
+            @least_wait(done),
             @cycle,
           ))
     }
@@ -271,37 +382,42 @@ fn Plan.transfer_waits(self, times: Map<Text, LineTimes>) -> Map<Transfer, Waits
     proof lines.stays_in_cycle(from, @lines[transfer.from], transfer.hub, @cycle)
     proof lines.stays_in_cycle(to, @lines[transfer.to], transfer.hub, @cycle)
     proof lines.has_a_departure(to, @lines[transfer.to], transfer.hub, @cycle)
-    connections = connect(from, to, transfer.hub, 0, @cycle)
-    waits[transfer] = Waits { minimum_walk, connections }
+    longest_wait = @longest_waits.get(transfer)
+    takes_later_train = longest_wait is not none and not @allowed_short.has(transfer)
+    least_wait = if takes_later_train { minimum_walk } else { 0 }
+    connections = connect(from, to, transfer.hub, least_wait, @cycle)
+    waits[transfer] = Waits { minimum_walk, connections, longest_wait }
   }
 
   waits
 }
 
-// Picks out the transfers that are short, and that the marked call didn't name.
-fn Plan.unallowed_short(self, waits: Map<Transfer, Waits>) -> Map<Transfer, Waits> {
+// Whether a transfer's waits are too long, or are short without the marked call.
+fn Plan.is_at_fault(self, transfer: Transfer, waits: Waits) -> Bool {
+  waits.is_too_long() or (waits.is_short() and not @allowed_short.has(transfer))
+}
+
+fn Plan.pairs_at_fault(self, waits: Map<Transfer, Waits>) -> Map<Transfer, Waits> {
   claim every transfer: Transfer {
-    result.has(transfer)
-      == (waits.get(transfer) is some(found)
-        and found.is_short()
-        and not @allowed_short.has(transfer))
+    result.has(transfer) == (waits.get(transfer) is some(found) and @is_at_fault(transfer, found))
   }
 
   claim every transfer, found in result { waits.get(transfer) == found }
 
-  var short = Map<Transfer, Waits>()
+  var pairs = Map<Transfer, Waits>()
   for transfer, found in waits {
-    if found.is_short() and not @allowed_short.has(transfer) { short[transfer] = found }
+    if @is_at_fault(transfer, found) { pairs[transfer] = found }
   }
 
-  short
+  pairs
 }
 
-// Nobody who gets off a train sees their connection leave while they're still walking to it, in
-// this cycle or any other. Unlike `build`'s claims, this doesn't rest on the timetable's lists of
-// minutes.
+// On a transfer with no longest wait, nobody who gets off a train sees their connection leave while
+// they're still walking to it, in this cycle or any other. Unlike `build`'s claims, this doesn't
+// rest on the timetable's lists of minutes.
 pub proof fn nobody_is_left_walking(plan: Plan, transfer: Transfer, arrival: Int, departure: Int) {
   require plan.minimum_walks.has(transfer), not plan.allowed_short.has(transfer)
+  require not plan.longest_waits.has(transfer)
   require plan.lines[transfer.from].train_arrives(transfer.hub, arrival)
   require plan.lines[transfer.to].train_departs(transfer.hub, departure)
   claim if plan.build() returns _ {
@@ -323,6 +439,14 @@ pub spec fn Timetable.follows(self, plan: Plan) -> Bool {
   @cycle == plan.cycle and plan.has_times(@lines) and plan.has_waits(@transfers, @lines)
 }
 
+// The first line arrives at the hub, the second departs from it, and the transfer is a new one.
+spec fn Plan.can_list(self, transfer: Transfer, minimum_walk: Int) -> Bool {
+  (@lines.get(transfer.from) is some(from) and from.stops()[1..].has(transfer.hub))
+    and (@lines.get(transfer.to) is some(to) and to.stops()[..to.legs.size].has(transfer.hub))
+    and minimum_walk >= 0
+    and not @minimum_walks.has(transfer)
+}
+
 spec fn Plan.has_times(self, times: Map<Text, LineTimes>) -> Bool {
   times.size == @lines.size and every name, line in @lines {
     times.get(name) is some(found) and found.follows(line, @cycle)
@@ -336,7 +460,7 @@ spec fn Plan.has_waits(self, waits: Map<Transfer, Waits>, times: Map<Text, LineT
     }
 }
 
-// These are the walk that was listed for the transfer, and the connections between its lines.
+// These are the figures that were listed for the transfer, and the connections between its lines.
 spec fn Plan.are_waits(
   self,
   waits: Waits,
@@ -344,15 +468,25 @@ spec fn Plan.are_waits(
   times: Map<Text, LineTimes>,
 ) -> Bool {
   @minimum_walks.get(transfer) == waits.minimum_walk
+    and @longest_waits.get(transfer) == waits.longest_wait
     and times.get(transfer.from) is some(from)
     and times.get(transfer.to) is some(to)
-    and are_connections(waits.connections, from, to, transfer.hub, 0, @cycle)
+    and are_connections(waits.connections, from, to, transfer.hub, @least_wait(transfer), @cycle)
+}
+
+// How soon after an arrival its passengers may be sent to a train.
+spec fn Plan.least_wait(self, transfer: Transfer) -> Int {
+  if @allowed_short.has(transfer) or not @longest_waits.has(transfer) { return 0 }
+  @minimum_walks.get(transfer) else 0
 }
 
 spec fn Plan.cant_meet(self, transfer: Transfer, times: Map<Text, LineTimes>) -> Bool {
-  not @allowed_short.has(transfer)
-    and @minimum_walks.get(transfer) is some(walk)
+  @minimum_walks.get(transfer) is some(walk)
     and times.get(transfer.from) is some(from)
     and times.get(transfer.to) is some(to)
-    and not allows_walk(from, to, transfer.hub, walk, @cycle)
+    and if @longest_waits.get(transfer) is some(longest) {
+      strands_someone(from, to, transfer.hub, @least_wait(transfer), longest, @cycle)
+    } else {
+      not @allowed_short.has(transfer) and not allows_walk(from, to, transfer.hub, walk, @cycle)
+    }
 }

@@ -11,10 +11,11 @@ Transfer is Shown {
 }
 
 // A transfer's connections in one cycle, one for each arriving train, earliest first.
-pub data Waits { minimum_walk: Int, connections: List<Connection> }
+// `longest_wait` is none unless the planner gave one.
+pub data Waits { minimum_walk: Int, connections: List<Connection>, longest_wait: Int? = none }
 
-// An arrival, and the other line's next departure, which may be in the next cycle. The wait is all
-// the time between them, including the walk.
+// An arrival, and the departure that its passengers take, which may be in a later cycle. The wait
+// is all the time between them, including the walk.
 pub data Connection { arrival: Int, departure: Int, wait: Int }
 
 // Whether any connection leaves less time than the minimum walk.
@@ -22,20 +23,33 @@ pub fn Waits.is_short(self) -> Bool {
   @connections.any(connection => connection.wait < @minimum_walk)
 }
 
+// Whether any connection takes more time than the longest wait.
+internal fn Waits.is_too_long(self) -> Bool {
+  @longest_wait is some(longest) and @connections.any(connection => connection.wait > longest)
+}
+
 // The transfers that kept a timetable from being built, in the order that they were added.
 pub data CantMeet { pairs: Map<Transfer, Waits> }
 
-// Gives a line for each connection that's too short.
+// Gives a line for each connection that's at fault.
 CantMeet is Shown {
   fn text(self) -> Text {
     var report = List<Text>()
     for transfer, waits in @pairs {
       for connection in waits.connections {
-        if connection.wait >= waits.minimum_walk { continue }
-        report.push(
-          "{transfer}: the arrival at minute {connection.arrival} has {connection.wait} min "
-            + "for a walk of {waits.minimum_walk} min"
-        )
+        // With a longest wait, a connection is only short if the marked call allowed it.
+        if waits.longest_wait is some(longest) {
+          if connection.wait <= longest { continue }
+          report.push(
+            "{transfer}: the arrival at minute {connection.arrival} waits {connection.wait} min, "
+              + "over the longest wait of {longest} min"
+          )
+        } else if connection.wait < waits.minimum_walk {
+          report.push(
+            "{transfer}: the arrival at minute {connection.arrival} has {connection.wait} min "
+              + "for a walk of {waits.minimum_walk} min"
+          )
+        }
       }
     }
 
@@ -81,6 +95,8 @@ fn first_connection(arrival: Int, departures: [Int], least_wait: Int, cycle: Int
 // The time from an arrival until the clock first shows a departure's minute, once `least_wait`
 // minutes have gone by.
 spec fn wait_for(arrival: Int, departure: Int, least_wait: Int, cycle: Int) -> Int {
+  opaque  // Most proofs only compare these, and are slowed by the arithmetic.
+
   require cycle > 0
 
   least_wait + (departure - arrival - least_wait).floor_mod(cycle)
@@ -123,6 +139,25 @@ pub spec fn allows_walk(from: LineTimes, to: LineTimes, hub: Str, walk: Int, cyc
   }
 }
 
+// Some train of one line has no train of the other that leaves the hub from `least_wait` to
+// `longest_wait` minutes after it arrives. Like `allows_walk`, this reads only the lines' times.
+pub spec fn strands_someone(
+  from: LineTimes,
+  to: LineTimes,
+  hub: Str,
+  least_wait: Int,
+  longest_wait: Int,
+  cycle: Int,
+) -> Bool {
+  cycle > 0 and any arrival: Int {
+    from.arrives(hub, arrival) and every departure: Int {
+      if to.departs(hub, departure) {
+        wait_for(arrival, departure, least_wait, cycle) > longest_wait
+      }
+    }
+  }
+}
+
 pub proof fn short_means_no_time_to_walk(
   waits: Waits,
   from: LineTimes,
@@ -135,5 +170,24 @@ pub proof fn short_means_no_time_to_walk(
 
   if waits.connections.first_where(each => each.wait < waits.minimum_walk) is some(short) {
     prove from.arrives(hub, short.arrival) and to.departs(hub, short.departure)
+  }
+}
+
+pub proof fn too_long_means_stranded(
+  waits: Waits,
+  from: LineTimes,
+  to: LineTimes,
+  hub: Str,
+  least_wait: Int,
+  cycle: Int,
+) {
+  require are_connections(waits.connections, from, to, hub, least_wait, cycle)
+  claim if waits.longest_wait is some(longest) {
+    waits.is_too_long() == strands_someone(from, to, hub, least_wait, longest, cycle)
+  }
+
+  if waits.longest_wait is some(longest)
+      and waits.connections.first_where(each => each.wait > longest) is some(long) {
+    prove from.arrives(hub, long.arrival)
   }
 }
