@@ -68,3 +68,17 @@ pub proof fn has_every_train(minutes: [Int], headway: Int, cycle: Int, time: Int
   spec lap = time.floor_div(headway).floor_div(minutes.size)
   prove time == lap * cycle + minutes[train]
 }
+
+// The list has no other trains.
+pub proof fn has_only_trains(minutes: [Int], headway: Int, cycle: Int, time: Int) {
+  require is_regular(minutes, headway, cycle), headway > 0, 0 <= minutes[0] < headway
+  require minutes.has(time.floor_mod(cycle))
+  claim time.floor_mod(headway) == minutes[0]
+
+  prove every i in 0..minutes.size { minutes[i] == minutes[0] + i * headway }
+  prove cycle == minutes.size * headway
+
+  if minutes.find(time.floor_mod(cycle)) is some(train) {
+    prove time == (time.floor_div(cycle) * minutes.size + train) * headway + minutes[0]
+  }
+}

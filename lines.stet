@@ -1,6 +1,6 @@
 // A line as the planner describes it, and its times in the cycle.
 
-import ./cycle { Series, divides, has_every_train, is_regular }
+import ./cycle { Series, divides, has_every_train, has_only_trains, is_regular }
 
 // A service in one direction. Its way back is another Line. All times are in whole minutes.
 pub data Line {
@@ -158,6 +158,19 @@ pub proof fn lists_every_train(times: LineTimes, line: Line, stop: Str, cycle: I
     }
   } by {
     has_every_train(leg.departures, line.headway, cycle, time)
+  }
+}
+
+pub proof fn lists_only_trains(times: LineTimes, line: Line, stop: Str, cycle: Int, time: Int) {
+  require times.follows(line, cycle), cycle > 0, not line.has_negative_time()
+  require times.departs(stop, time.floor_mod(cycle))
+  claim line.train_departs(stop, time)
+
+  if times.legs.find_where(leg => leg.from == stop and leg.departures.has(time.floor_mod(cycle)))
+      is some(at) {
+    prove line.start_of_leg(at) >= 0
+    has_only_trains(times.legs[at].departures, line.headway, cycle, time)
+    prove line.stops()[at] == stop
   }
 }
 
