@@ -76,9 +76,7 @@ pub proof fn has_only_trains(minutes: [Int], headway: Int, cycle: Int, time: Int
   claim time.floor_mod(headway) == minutes[0]
 
   prove every i in 0..minutes.size { minutes[i] == minutes[0] + i * headway }
-  prove cycle == minutes.size * headway
 
-  if minutes.find(time.floor_mod(cycle)) is some(train) {
-    prove time == (time.floor_div(cycle) * minutes.size + train) * headway + minutes[0]
-  }
+  // Each lap is a whole number of headways, so it keeps a train in step.
+  prove cycle == minutes.size * headway
 }

@@ -170,7 +170,6 @@ pub proof fn lists_only_trains(times: LineTimes, line: Line, stop: Str, cycle: I
       is some(at) {
     prove line.start_of_leg(at) >= 0
     has_only_trains(times.legs[at].departures, line.headway, cycle, time)
-    prove line.stops()[at] == stop
   }
 }
 

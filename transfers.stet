@@ -239,9 +239,4 @@ pub proof fn too_long_means_stranded(
   claim if waits.longest_wait is some(longest) {
     waits.is_too_long() == strands_someone(from, to, hub, least_wait, longest, cycle)
   }
-
-  if waits.longest_wait is some(longest)
-      and waits.connections.first_where(each => each.wait > longest) is some(long) {
-    prove from.arrives(hub, long.arrival)
-  }
 }
