@@ -44,18 +44,59 @@ demo/main.stet is a longer program, which handles a pair that can't meet and pri
 | `Plan.new(cycle)` | Starts a plan that repeats every `cycle` minutes. |
 | `add_line(line)` | Adds a service in one direction. Its headway has to divide the cycle. A leg's `dwell` is how long trains stand at its end, and is 0 unless you give one. |
 | `add_transfer(transfer, minimum_walk)` | Lists a change from one line to another, at a stop where the first arrives and the second departs. Only listed transfers are checked, so list each direction that you need. |
+| `add_transfer_with_longest_wait(transfer, minimum_walk, longest_wait)` | Lists a change whose passengers may be sent to a later train, up to a longest wait. |
 | `allow_short_transfer(transfer)` | Lets that one listed transfer be shorter than its walk. |
 | `build()` | Returns a `Timetable`, or fails with `CantMeet`, whose `pairs` has the waits of each pair at fault. |
 
-The first four fail with a `Refusal` that says what's wrong, and then change nothing.
+The first five fail with a `Refusal` that says what's wrong, and then change nothing. A longest wait
+can also get a `WaitRefusal`. Each transfer is listed once, by one of the two calls.
 
-A *wait* runs from an arrival to the other line's next departure, and includes the walk. A pair
-*can't meet* if any of its waits is shorter than its minimum walk.
+A *wait* runs from an arrival to the departure that it connects with, and includes the walk. With no
+longest wait, that's the other line's next departure, and a pair *can't meet* if any of its waits is
+shorter than its minimum walk.
+
+## Giving a longest wait
+Give one if passengers may miss a train and take a later one. With a walk of 5 minutes, lines that
+run every 15 and 20 minutes can't meet at any offset without it, since some train always leaves
+during the walk. Also give one to limit the wait, or else an hourly train that leaves a minute
+before the arrival meets, with a wait of 59. Leave it out where nobody should see a train leave
+while they're walking to it.
+
+```stet
+import transit/clockface { Leg, Line, Plan, Transfer }
+
+fn main() {
+  var plan = Plan.new(cycle: 60)
+  to_hub = [Leg { to: "H", running_time: 10 }]
+  from_hub = [Leg { to: "Y", running_time: 10 }]
+  plan.add_line(Line { name: "A", headway: 15, first_departure: 0, origin: "X", legs: to_hub })
+  plan.add_line(Line { name: "B", headway: 20, first_departure: 12, origin: "H", legs: from_hub })
+
+  change = Transfer { hub: "H", from: "A", to: "B" }
+  plan.add_transfer_with_longest_wait(change, minimum_walk: 5, longest_wait: 22)
+
+  // The arrival at minute 10 passes over the train at 12.
+  waits = plan.build().transfers[change]
+  Console.print("{waits.connections.map(each => each.departure)}")  // [32, 32, 52, 12]
+  Console.print("{waits.connections.map(each => each.wait)}")       // [22, 7, 12, 17]
+}
+```
+
+Each arrival connects with the first departure that's at least the minimum walk after it. The wait
+is the real time to that train, even if that's more than a cycle, and the departure is still a minute
+of the cycle. The pair can't meet if any wait is more than the longest. With 17 above, `build` says:
+
+    A to B at H: the arrival at minute 10 waits 22 min, over the longest wait of 17 min
+
+In a timetable or a failure, `waits.longest_wait` is the figure that you gave, or none. It can't be
+added, changed or dropped once the transfer is listed. The listing fails with a `WaitRefusal` if the
+longest wait is less than the walk, or if the walk plus the cycle is more than the largest Int.
 
 ## Allowing a short transfer
 If a change really is faster than the usual figure, call `plan.allow_short_transfer(change)` before
-you build. That transfer may then have any wait, even 0. It keeps its real waits in the timetable,
-where its `is_short()` says whether one is under the minimum.
+you build. Each arrival then connects with the very next departure, even after 0 minutes, and any
+longest wait still holds. The transfer keeps its real waits in the timetable, where its `is_short()`
+says whether one is under the minimum.
 
 The call is marked as an opt-out, so a program can ban it, or keep it to one module, with one of
 these lines in the limits of its package.stet:
@@ -67,19 +108,25 @@ these lines in the limits of its package.stet:
 - A line is accepted exactly when its headway is positive and divides the cycle, it has a new name
   and at least one leg, and none of its times is negative.
 - A transfer is accepted exactly when its first line arrives at the hub, its second departs from
-  there, its walk isn't negative and it isn't listed yet.
+  there, its walk isn't negative and it isn't listed yet. With a longest wait, that also has to be
+  at least the walk, and the walk plus the cycle has to fit in an Int.
 - At both ends of every leg, a line's trains are exactly one headway apart, including across the
   cycle's wrap. Their minutes follow from the first departure, running times and dwells.
-- On a listed transfer, no train leaves less than the minimum walk after one arrives, unless the
-  marked call named that hub and pair. That's proved of the timetable's minutes, and again of the
-  trains that your figures describe, on a clock that never wraps.
+- No connection in a timetable is shorter than its minimum walk, unless the marked call named that
+  hub and pair. None is longer than its longest wait, even then.
+- On a listed transfer with no longest wait, no train leaves less than the minimum walk after one
+  arrives, unless the marked call named that hub and pair. That's proved of the timetable's minutes,
+  and again of the trains that your figures describe, on a clock that never wraps.
 - The marked call allows only the transfer that it names, and no other method that edits a plan
-  allows one. No such method changes the cycle, or changes or drops a line or a listed walk. A method
-  that's added later has to prove that too.
+  allows one. No such method changes the cycle, or changes or drops a line or a listed walk. None
+  adds, changes or drops a listed transfer's longest wait. A method that's added later has to prove
+  all that too.
 - Every transfer has at least one connection. Every minute at which its first line arrives has one,
-  whose wait is the time until the other line's next departure.
+  whose wait is the time until the first train that its passengers may take. That's the very next
+  departure, or with a longest wait and no marked call, the first that they can walk to. For a
+  timetable, that too is proved again on a clock that never wraps.
 - Building fails exactly when some pair can't meet, and then `pairs` has just the pairs that can't,
-  each with its listed walk and its real waits.
+  each with its listed walk, any longest wait and its real waits.
 - The arithmetic on minutes never overflows, however large they are.
 
 The proofs take your figures as given. They say nothing of a transfer that you didn't list, and
@@ -91,11 +138,13 @@ relies on a check at run time.
 
 ## What's only tested
 - That the marked call is marked, that the `nobody` and `only` lines above ban it or keep it to
-  one module, and that the example runs. test/importer.sh tries those from an importing program.
+  one module, and that the examples run. test/importer.sh tries those from an importing program.
 - That there's no way round the proved calls. test/importer.sh tries to write to a plan and a
   timetable. test/interface.sh looks for any other public function that returns or changes one, or
   gives out times or waits, and for any with a `require`, which could crash its caller.
-- The text of a `CantMeet`, which has a line for each short connection of every pair.
+- That a program from before longest waits still compiles, which test/importer.sh tries with one.
+  NOTES.md has the exception.
+- The text of a `CantMeet`, which has a line for each connection at fault, in every pair.
 - That each train is listed exactly once in a transfer's connections, in `arrivals_at` and in
   `departures_from`, even if two share a minute. The proofs only say which minutes are there.
 - The order of lines, transfers and connections. That, the listing and the text are compared with a

@@ -1,6 +1,6 @@
 #!/bin/sh
-# Adds the package to a new program, and checks what only an importer can see: README.md's example
-# runs, the marked call is marked and can be banned, writing to a plan can't take its place, and an
+# Adds the package to a new program, and checks what only an importer can see: README.md's examples
+# run, the marked call is marked and can be banned, writing to a plan can't take its place, and an
 # older program still compiles.
 set -eu
 
@@ -54,17 +54,24 @@ STET
 ban=$(grep '^    nobody may use ' "$readme" | cut -c 5-)
 keep=$(grep '^    only src/exceptions may use ' "$readme" | cut -c 5-)
 [ -n "$ban" ] && [ -n "$keep" ] || fail "README.md should have both lines for limits"
-sed -n '/^```stet$/,/^```$/p' "$readme" | grep -v '^```' > src/main.stet
 
-# The example makes every other call, so none of those needs the marked one.
-for line in "$ban" "nobody may use other opt-outs"; do
-  limit "$line"
-  accepted "README.md's example under '$line'"
-done
+# example NUMBER PRINTS
+example() {
+  awk -v want="$1" '/^```/ { inside = /stet/ && ++seen == want; next } inside' "$readme" > src/main.stet
 
-stet run src/main.stet > ../printed 2> ../said || fail "README.md's example should run"
-printf '[2, 32]\n28 to 33: 5 min\n58 to 3: 5 min\n' | diff - ../printed > ../said \
-  || fail "README.md's example should print what its comments say"
+  # The examples make every other call, so none of those needs the marked one.
+  for line in "$ban" "nobody may use other opt-outs"; do
+    limit "$line"
+    accepted "README.md's example $1 under '$line'"
+  done
+
+  stet run src/main.stet > ../printed 2> ../said || fail "README.md's example $1 should run"
+  printf '%b' "$2" | diff - ../printed > ../said \
+    || fail "README.md's example $1 should print what its comments say"
+}
+
+example 1 '[2, 32]\n28 to 33: 5 min\n58 to 3: 5 min\n'
+example 2 '[32, 32, 52, 12]\n[22, 7, 12, 17]\n'
 
 main_with "plan.allow_short_transfer(change)"
 no_limit
@@ -99,6 +106,7 @@ rm src/exceptions.stet
 for statement in \
   "plan.allowed_short.add(change)" \
   "plan.minimum_walks[change] = 0" \
+  "plan.longest_waits[change] = 90" \
   "plan = Plan { ..plan, minimum_walks: Map() }" \
   "var timetable = plan.build(); timetable.cycle = 45" \
   "var timetable = plan.build(); timetable.lines.clear()" \
