@@ -23,6 +23,8 @@
 9. A longest wait can't be added, changed or dropped once its transfer is listed.
 
 ## Other rules
+- There's no longest cycle. README.md has the warning about memory.
+- A transfer and the marked call each cover one direction, so A to B says nothing of B to A.
 - A first departure may be past the end of the cycle. With a cycle of 60, minute 370 (06:10) is :10.
   The timetable repeats, so it also has the trains before that one.
 - Running times, dwells and walks may be 0, and may be longer than the cycle.
