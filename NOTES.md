@@ -1,11 +1,7 @@
 # Notes
 
 ## Open questions
-- **Is one kind of older program allowed to need an edit?** Older programs have to compile, and a
-  transfer's waits have to tell its longest wait. That takes a new field in `Waits`, and another in
-  `Plan`. So a pattern that takes either apart by naming every field, such as
-  `Waits { minimum_walk, connections } = waits`, now needs `..` at its end. Stet has no way to add a
-  field that spares such a pattern. Building a `Waits` and reading its fields work as they did.
+None.
 
 ## Rules that must always hold
 1. A line whose headway doesn't divide the cycle is refused.
@@ -21,6 +17,12 @@
 8. No connection in a timetable is shorter than its minimum walk, unless the marked call named that
    hub and pair. None is longer than its longest wait, whatever I call.
 9. A longest wait can't be added, changed or dropped once its transfer is listed.
+10. A fitted timetable keeps every rule that a built one does, with each line moved by just the shift
+    that I'm told, and never beyond its leeway.
+11. If any shifts within the leeways make every transfer meet, fitting gives me a timetable, and it's
+    the one that my order of lines prefers: the first line moves least, with later before earlier on
+    a tie, then the second, and so on.
+12. The transfers in a clash really can't all meet, and could without any one of them.
 
 ## Other rules
 - There's no longest cycle. README.md has the warning about memory.
@@ -39,3 +41,12 @@
 - A failure's text has a line for each connection at fault, in the order that the transfers were
   listed and then by arrival. A short connection that the marked call allowed isn't at fault.
 - Names of lines and stops are compared exactly, so "Olten" and "olten" are different stops.
+- A leeway for an unknown line is refused for that, whatever its figures. A refused leeway leaves the
+  line's earlier one in place.
+- A leeway may be longer than the headway or the cycle. It may be given before or after the line's
+  transfers are listed.
+- Shifts are counted from the first departures that I gave, however often I fit.
+- A transfer from a line to itself meets at every shift or at none.
+- A clash's text has no newline after its last transfer.
+- A change may add a field to a public record, even though a pattern that names every field then
+  needs `..`. Any other program that compiled before still has to.

@@ -143,7 +143,7 @@ relies on a check at run time.
   timetable. test/interface.sh looks for any other public function that returns or changes one, or
   gives out times or waits, and for any with a `require`, which could crash its caller.
 - That a program from before longest waits still compiles, which test/importer.sh tries with one.
-  NOTES.md has the exception.
+  A pattern that names every field of a record may need `..` at its end.
 - The text of a `CantMeet`, which has a line for each connection at fault, in every pair.
 - That each train is listed exactly once in a transfer's connections, in `arrivals_at` and in
   `departures_from`, even if two share a minute. The proofs only say which minutes are there.
