@@ -8,6 +8,7 @@ must be proved
 must only panic explicitly
 
 import ./cycle { divides }
+import ./leeway { max_leeway }
 import ./lines
 import ./transfers { allows_walk, are_connections, connect, strands_someone }
 
@@ -15,6 +16,7 @@ pub type Line = lines.Line
 pub type Leg = lines.Leg
 pub type LineTimes = lines.LineTimes
 pub type LegTimes = lines.LegTimes
+pub type Leeway = leeway.Leeway
 pub type Transfer = transfers.Transfer
 pub type Waits = transfers.Waits
 pub type Connection = transfers.Connection
@@ -27,6 +29,7 @@ pub type Plan {
   pub readonly minimum_walks: Map<Transfer, Int>,
   pub readonly longest_waits: Map<Transfer, Int>,  // Just for the transfers that have one.
   pub readonly allowed_short: Set<Transfer>,
+  pub readonly leeways: Map<Text, Leeway>,  // Just for the lines that have one.
 }
   // Only the marked call allows a short transfer.
   claim every method except [allow_short_transfer] { @allowed_short == old @allowed_short }
@@ -48,6 +51,9 @@ pub type Plan {
   claim every method {
     every name, line in old @lines { @lines.get(name) == line }
   }
+
+  // No line gets to move unless the planner says so.
+  claim every method except [set_leeway] { @leeways == old @leeways }
 
   claim @cycle > 0
   claim every _, line in @lines {
@@ -119,6 +125,18 @@ WaitRefusal is Shown {
   }
 }
 
+// Why a line couldn't have a leeway. It's apart from Refusal for the same reason.
+pub type LeewayRefusal = leeway_out_of_range(line: Text)
+
+LeewayRefusal is Shown {
+  fn text(self) -> Text {
+    match self {
+      :leeway_out_of_range(line) =>
+        "line {line}'s leeway has to be from 0 to {max_leeway} min each way"
+    }
+  }
+}
+
 // Starts a plan for a timetable that repeats every `cycle` minutes.
 pub fn Plan.new(cycle: Int) -> Plan fails Refusal {
   claim fails == (cycle <= 0)
@@ -127,10 +145,18 @@ pub fn Plan.new(cycle: Int) -> Plan fails Refusal {
     result.minimum_walks.is_empty()
       and result.longest_waits.is_empty()
       and result.allowed_short.is_empty()
+      and result.leeways.is_empty()
   }
 
   if cycle <= 0 { fail :cycle_not_positive(cycle) }
-  Plan { cycle, lines: Map(), minimum_walks: Map(), longest_waits: Map(), allowed_short: Set() }
+  Plan {
+    cycle,
+    lines: Map(),
+    minimum_walks: Map(),
+    longest_waits: Map(),
+    allowed_short: Set(),
+    leeways: Map(),
+  }
 }
 
 // Adds a line, whose headway has to divide the cycle.
@@ -158,6 +184,31 @@ pub fn Plan.add_line(edit self, line: Line) fails Refusal {
   if line.legs.is_empty() { fail :no_legs(line.name) }
   if @lines.has(line.name) { fail :duplicate_line(line.name) }
   @lines[line.name] = line
+}
+
+// Says how many minutes earlier, and how many later, `fit` may run a line that's already in the
+// plan. It replaces any leeway that the line had.
+pub fn Plan.set_leeway(edit self, line: Str, earlier: Int, later: Int)
+    fails Refusal | LeewayRefusal {
+  claim succeeds == (@lines.has(line) and 0 <= earlier <= 1440 and 0 <= later <= 1440)
+  claim if succeeds {
+    @leeways.get(line) is some(given) and given.earlier == earlier and given.later == later
+  } else {
+    identical(self, old self)
+  }
+
+  claim every other: Text {
+    other == line or @leeways.get(other) == (old @leeways).get(other)
+  }
+
+  claim identical(self, Plan { ..old self, leeways: @leeways })
+
+  if not @lines.has(line) { fail Refusal.unknown_line(line) }
+  if not (0 <= earlier <= max_leeway and 0 <= later <= max_leeway) {
+    fail LeewayRefusal.leeway_out_of_range(line)
+  }
+
+  @leeways[line] = Leeway { earlier, later }
 }
 
 // Lists a transfer between two lines that are already in the plan, with the minutes that it takes

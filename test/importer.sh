@@ -107,6 +107,7 @@ for statement in \
   "plan.allowed_short.add(change)" \
   "plan.minimum_walks[change] = 0" \
   "plan.longest_waits[change] = 90" \
+  "plan.leeways.clear()" \
   "plan = Plan { ..plan, minimum_walks: Map() }" \
   "var timetable = plan.build(); timetable.cycle = 45" \
   "var timetable = plan.build(); timetable.lines.clear()" \

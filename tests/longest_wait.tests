@@ -1,39 +1,7 @@
 // Transfers with a longest wait. They're all at H, in a cycle of an hour.
 
-import clockface { CantMeet, Connection, Leg, Line, Plan, Refusal, Transfer, WaitRefusal, Waits }
-
-const a_to_b = Transfer { hub: "H", from: "A", to: "B" }
-const c_to_d = Transfer { hub: "H", from: "C", to: "D" }
-const c_to_e = Transfer { hub: "H", from: "C", to: "E" }
-
-// A arrives at 10, 25, 40 and 55, and B leaves at 12, 32 and 52. C arrives at 10, D leaves at 9 and
-// E leaves at 12.
-fn five_lines() -> Plan {
-  var plan = Plan.new(60)
-  for (name, headway) in [("A", 15), ("C", 60)] {
-    legs = [Leg { to: "H", running_time: 10 }]
-    plan.add_line(Line { name, headway, first_departure: 0, origin: "X", legs })
-  }
-
-  for (name, headway, first_departure) in [("B", 20, 12), ("D", 60, 9), ("E", 60, 12)] {
-    legs = [Leg { to: "Y", running_time: 10 }]
-    plan.add_line(Line { name, headway, first_departure, origin: "H", legs })
-  }
-
-  plan
-}
-
-fn plan_with(transfer: Transfer, walk: Int, longest: Int) -> Plan {
-  var plan = five_lines()
-  plan.add_transfer_with_longest_wait(transfer, walk, longest)
-  plan
-}
-
-// Takes each connection as its arrival, departure and wait.
-fn waits(walk: Int, longest: Int?, rows: [(Int, Int, Int)]) -> Waits {
-  connections = rows.map(((arrival, departure, wait)) => Connection { arrival, departure, wait })
-  Waits { minimum_walk: walk, connections, longest_wait: longest }
-}
+import clockface { CantMeet, Plan, Refusal, Transfer, WaitRefusal }
+import ./examples { a_to_b, c_to_d, c_to_e, five_lines, plan_with, waits }
 
 fn failure(plan: Plan) -> CantMeet {
   _ = plan.build() catch e { return e }
