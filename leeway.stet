@@ -5,3 +5,34 @@ pub const max_leeway = 1440
 // How many minutes earlier, and how many later, a line may run.
 pub data Leeway { earlier: Int, later: Int }
   where 0 <= earlier <= max_leeway and 0 <= later <= max_leeway
+
+// How much later a line runs. A negative shift is earlier.
+pub type Shift = Int where -max_leeway <= it <= max_leeway
+
+// All the shifts from one to another.
+pub data Span { low: Shift, high: Shift } where low <= high
+
+pub fn Span.of(shift: Shift) -> Span { Span { low: shift, high: shift } }
+
+pub fn Span.width(self) -> Int { @high - @low }
+
+// Returns the shifts that are from `low` to `high`, if it has any.
+pub fn Span.between(self, low: Int, high: Int) -> Span? {
+  if max(low, @low) > min(high, @high) { return none }
+  Span { low: max(low, @low), high: min(high, @high) }
+}
+
+// Returns the shifts that the planner prefers to this one, if it has any. Their order is 0, +1, -1,
+// +2, -2 and so on.
+pub fn Span.better_than(self, shift: Shift) -> Span? {
+  if shift > 0 { @between(1 - shift, shift - 1) } else { @between(shift + 1, -shift) }
+}
+
+// Returns the shifts that are worth trying. Two that are a headway apart give the same trains, so
+// this has only the one that the planner prefers.
+internal fn Leeway.span(self, headway: Int) -> Span {
+  require headway > 0
+
+  earlier = min(@earlier, max((headway - 1) / 2, headway - 1 - @later))
+  Span { low: -earlier, high: min(@later, headway - 1 - earlier) }
+}

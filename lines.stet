@@ -73,6 +73,15 @@ internal fn Line.times(self, cycle: Int) -> LineTimes {
   LineTimes { headway: @headway, legs }
 }
 
+// Returns the line with all of its trains that many minutes later, or earlier if it's negative.
+internal fn Line.moved(self, shift: Int) -> Line {
+  proved require @headway > 0, @first_departure >= 0
+
+  // The timetable repeats after a headway, which keeps the first departure from going out of range.
+  leaving = Series.new(@headway, @headway, @first_departure).later_by(shift.floor_mod(@headway))
+  Line { ..self, first_departure: leaving.first }
+}
+
 // Lists the minutes at which the line's trains reach a stop, earliest first.
 pub fn LineTimes.arrivals_at(self, stop: Str) -> List<Int> {
   claim result.is_sorted()
