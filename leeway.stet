@@ -16,6 +16,18 @@ pub fn Span.of(shift: Shift) -> Span { Span { low: shift, high: shift } }
 
 pub fn Span.width(self) -> Int { @high - @low }
 
+pub fn Span.nearest(self, shift: Shift) -> Shift { shift.clamp(@low, @high) }
+
+// Splits the span in two. The half that has the shift comes first.
+pub fn Span.halves(self, shift: Shift) -> (Span, Span) {
+  require @low < @high
+
+  middle = (@low + @high).floor_div(2)
+  lower = Span { low: @low, high: middle }
+  upper = Span { low: middle + 1, high: @high }
+  if shift <= middle { (lower, upper) } else { (upper, lower) }
+}
+
 // Returns the shifts that are from `low` to `high`, if it has any.
 pub fn Span.between(self, low: Int, high: Int) -> Span? {
   if max(low, @low) > min(high, @high) { return none }
