@@ -1,11 +1,14 @@
 // Builds repeating clock-face timetables, and checks the transfers at their hubs.
 //
-// Make a Plan, add its lines, and call `build`. All times are in whole minutes.
+// Make a Plan, add its lines, and call `build`. Or give the lines a leeway, and call `fit` to have
+// them moved until they meet. All times are in whole minutes.
 
 pub module
 
 must be proved
 must only panic explicitly
+
+part fitting
 
 import ./cycle { divides }
 import ./leeway { max_leeway }
@@ -433,14 +436,25 @@ fn Plan.transfer_waits(self, times: Map<Text, LineTimes>) -> Map<Transfer, Waits
     proof lines.stays_in_cycle(from, @lines[transfer.from], transfer.hub, @cycle)
     proof lines.stays_in_cycle(to, @lines[transfer.to], transfer.hub, @cycle)
     proof lines.has_a_departure(to, @lines[transfer.to], transfer.hub, @cycle)
-    longest_wait = @longest_waits.get(transfer)
-    takes_later_train = longest_wait is not none and not @allowed_short.has(transfer)
-    least_wait = if takes_later_train { minimum_walk } else { 0 }
-    connections = connect(from, to, transfer.hub, least_wait, @cycle)
-    waits[transfer] = Waits { minimum_walk, connections, longest_wait }
+    waits[transfer] = @waits_between(transfer, minimum_walk, from, to)
   }
 
   waits
+}
+
+// Works out a listed transfer's waits, when its two lines run at these times.
+fn Plan.waits_between(
+  self,
+  transfer: Transfer,
+  minimum_walk: Int,
+  from: LineTimes,
+  to: LineTimes,
+) -> Waits {
+  longest_wait = @longest_waits.get(transfer)
+  takes_later_train = longest_wait is not none and not @allowed_short.has(transfer)
+  least_wait = if takes_later_train { minimum_walk } else { 0 }
+  connections = connect(from, to, transfer.hub, least_wait, @cycle)
+  Waits { minimum_walk, connections, longest_wait }
 }
 
 // Whether a transfer's waits are too long, or are short without the marked call.

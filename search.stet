@@ -39,6 +39,9 @@ pub fn Hints.new(puzzle: Puzzle) -> Hints {
   }
 }
 
+// Has the next search start with this line where the planner put it.
+pub fn Hints.try_unmoved(edit self, line: Size) { @guess[line] = 0 }
+
 fn Hints.note_dead_end(edit self, link: Size) {
   @blame[link] += blame_for_dead_end
   if @dead_ends + 1 < dead_ends_to_fade {

@@ -112,6 +112,7 @@ for statement in \
   "var timetable = plan.build(); timetable.cycle = 45" \
   "var timetable = plan.build(); timetable.lines.clear()" \
   "var timetable = plan.build(); timetable.transfers.clear()" \
+  "var fit = plan.fit(); fit.shifts.clear()" \
   "_ = Timetable { cycle: plan.cycle, lines: Map(), transfers: Map() }"
 do
   main_with "$statement"

@@ -1,23 +1,24 @@
 #!/bin/sh
 # Plan's `every method` claims only cover methods that take `edit self`, and the claims on a
-# timetable are only on `build`. A plain function, a method that returns a changed copy, or a format
-# such as JSON would get round them. So this lists every other public way to get or change either,
-# or the times and waits in a timetable. The `pub` methods of an aliased type are public too.
+# timetable are only on `build` and `fit`. A plain function, a method that returns a changed copy,
+# or a format such as JSON would get round them. So this lists every other public way to get or change
+# either, or the times and waits in a timetable. The `pub` methods of an aliased type are public too.
 #
 # If it names something that you added, mark it `internal`, or make it a method that edits a Plan or
 # only reads. Otherwise give it claims that keep the rules in NOTES.md, and then list it here.
 set -eu
 
-checked='Plan|Timetable|LineTimes|LegTimes|Waits|Connection|CantMeet'
+checked='Plan|Fit|Timetable|LineTimes|LegTimes|Waits|Connection|CantMeet'
 expected='Plan.new(cycle: Int) -> Plan fails Refusal
-Plan.build(self) -> Timetable fails CantMeet'
+Plan.build(self) -> Timetable fails CantMeet
+Plan.fit(self) -> Fit fails Clash'
 
 modules=$(grep -l '^pub module' ./*.stet)
 
 # `stet doc` leaves out a type's formats, so those come from the source.
 interface=$(
   for module in $modules; do stet doc "$module" --quiet; done
-  grep -hE '^(pub )?(Plan|Timetable) is ' ./*.stet || true
+  grep -hE '^(pub )?(Plan|Fit|Timetable) is ' ./*.stet || true
 )
 
 # A receiver that's safe is renamed for a moment, so that only the rest of its line counts.

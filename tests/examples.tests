@@ -10,14 +10,15 @@ pub const c_to_e = Transfer { hub: "H", from: "C", to: "E" }
 // E leaves at 12.
 pub fn five_lines() -> Plan {
   var plan = Plan.new(60)
-  for (name, headway) in [("A", 15), ("C", 60)] {
-    legs = [Leg { to: "H", running_time: 10 }]
-    plan.add_line(Line { name, headway, first_departure: 0, origin: "X", legs })
-  }
-
-  for (name, headway, first_departure) in [("B", 20, 12), ("D", 60, 9), ("E", 60, 12)] {
-    legs = [Leg { to: "Y", running_time: 10 }]
-    plan.add_line(Line { name, headway, first_departure, origin: "H", legs })
+  for (name, headway, first_departure, origin, to) in [
+    ("A", 15, 0, "X", "H"),
+    ("B", 20, 12, "H", "Y"),
+    ("C", 60, 0, "X", "H"),
+    ("D", 60, 9, "H", "Y"),
+    ("E", 60, 12, "H", "Y"),
+  ] {
+    legs = [Leg { to, running_time: 10 }]
+    plan.add_line(Line { name, headway, first_departure, origin, legs })
   }
 
   plan

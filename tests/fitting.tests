@@ -1,7 +1,7 @@
 // Giving lines a leeway, and fitting them together.
 
-import clockface { Leeway, Plan }
-import ./examples { c_to_d, five_lines, plan_with }
+import clockface { Clash, Fit, Leeway, Plan }
+import ./examples { a_to_b, c_to_d, c_to_e, five_lines, plan_with, waits }
 
 test "a leeway replaces the line's last one, and leaves other lines alone" {
   var plan = five_lines()
@@ -33,10 +33,102 @@ test "a leeway is refused for an unknown line, and then for its figures" {
     each((-1, 0), (0, 1441), (1441, 0), (0, -1), (Int.min_value(), Int.max_value()))
   expect refusal(plan, "D", earlier, later)
     == "line D's leeway has to be from 0 to 1440 min each way"
+  expect moves(plan.fit()) == [("D", 5)]
 }
 
-test "building ignores a leeway" {
+// Returns the shifts that aren't 0.
+fn moves(fit: Fit) -> List<(Text, Int)> {
+  fit.shifts.map((line, shift) => (line, shift)).filter(((_, shift)) => shift != 0)
+}
+
+fn clash(plan: Plan) -> Clash {
+  _ = plan.fit() catch e { return e }
+  panic("the plan shouldn't fit")
+}
+
+test "a line moves just far enough to meet, and the plan stays as it was" {
   var plan = plan_with(c_to_d, walk: 4, longest: 15)
   plan.set_leeway("D", 10, 10)
+  fit = plan.fit()
+  expect fit.shifts.keys() == ["A", "B", "C", "D", "E"] and fit.shifts.values() == [0, 0, 0, 5, 0]
+  expect fit.timetable.transfers[c_to_d] == waits(4, 15, [(10, 14, 4)])
+
+  // Building ignores the leeway.
   expect plan.build() fails _
+  _ = plan.build() catch e {
+    expect e.pairs == Map.of_pairs([(c_to_d, waits(4, 15, [(10, 9, 59)]))])
+  }
+
+  plan.set_leeway("D", 4, 4)
+  expect clash(plan).transfers == [c_to_d]
 }
+
+test "a line that's added earlier moves as little as the later ones let it" {
+  var plan = plan_with(c_to_d, walk: 4, longest: 15)
+  plan.set_leeway("C", 10, 10)
+  expect moves(plan.fit()) == [("C", -5)]
+  expect plan.fit().timetable.lines["C"].departures_from("X") == [55]
+  expect plan.fit().timetable.transfers[c_to_d] == waits(4, 15, [(5, 9, 4)])
+
+  plan.set_leeway("D", earlier: 0, later: 3)
+  expect moves(plan.fit()) == [("C", -2), ("D", 3)]
+  expect plan.fit().timetable.transfers[c_to_d] == waits(4, 15, [(8, 12, 4)])
+
+  plan.set_leeway("D", 10, 10)
+  expect moves(plan.fit()) == [("D", 5)]
+}
+
+test "with no longest wait, a train may be moved to just before the arrival" {
+  var plan = five_lines()
+  plan.add_transfer(c_to_e, minimum_walk: 3)
+  plan.set_leeway("E", 5, 5)
+  expect moves(plan.fit()) == [("E", 1)]
+  expect plan.fit().timetable.transfers[c_to_e] == waits(3, none, [(10, 13, 3)])
+
+  plan.set_leeway("E", earlier: 5, later: 0)
+  expect moves(plan.fit()) == [("E", -3)]
+  expect plan.fit().timetable.transfers[c_to_e] == waits(3, none, [(10, 9, 59)])
+
+  plan.allow_short_transfer(c_to_e)
+  fit = plan.fit()
+  expect moves(fit).is_empty() and fit.timetable == plan.build()
+  expect fit.timetable.transfers[c_to_e] == waits(3, none, [(10, 12, 2)])
+  expect fit.timetable.transfers[c_to_e].is_short()
+}
+
+test "some headways can't meet at any shift without a longest wait" {
+  var strict = five_lines(), patient = plan_with(a_to_b, walk: 5, longest: 20)
+  strict.add_transfer(a_to_b, minimum_walk: 5)
+  for line in ["A", "B"] {
+    strict.set_leeway(line, 1440, 1440)
+    patient.set_leeway(line, 1440, 1440)
+  }
+
+  expect clash(strict).transfers == [a_to_b]
+  expect moves(patient.fit()) == [("B", -2)]
+  expect patient.fit().timetable.transfers[a_to_b]
+    == waits(5, 20, [(10, 30, 20), (25, 30, 5), (40, 50, 10), (55, 10, 15)])
+}
+
+test "a clash is what's left after dropping transfers from the last to the first" {
+  var plan = five_lines()
+  plan.set_leeway("C", 10, 10)
+  var reordered = copy plan
+  reordered.add_transfer(a_to_b, minimum_walk: 5)
+  for (transfer, walk, longest) in [(c_to_e, 2, 5), (c_to_d, 4, 15)] {
+    plan.add_transfer_with_longest_wait(transfer, walk, longest)
+    reordered.add_transfer_with_longest_wait(transfer, walk, longest)
+  }
+
+  plan.add_transfer(a_to_b, minimum_walk: 5)
+  expect clash(plan).transfers == [c_to_e, c_to_d]
+  expect "{clash(plan)}" == """
+    no shifts let all of these meet:
+    C to E at H
+    C to D at H
+    """
+
+  expect clash(reordered).transfers == [a_to_b]
+}
+
+test "a plan with no lines fits" { expect Plan.new(60).fit().shifts.is_empty() }
