@@ -1,6 +1,7 @@
 // Compares the package with a slow model, which runs each train and then watches the station clock.
 
 import clockface { Connection, Leg, Line, Plan, Transfer, Waits }
+import random
 
 // There are few stops and lines, so that they often meet, and lines often call at a stop twice.
 type Stop = north | center | south
@@ -172,4 +173,147 @@ test "times, waits and failures match the model" (
       }
     }
   }
+}
+
+// Fitting tries every combination of shifts, so its cycles and leeways are short.
+type ShortCycle = Int where 1 <= it <= 24
+type Reach = Int where 0 <= it <= 4
+
+// A transfer that the plan accepted.
+data Listed { change: Change, transfer: Transfer }
+
+// Lists the shifts in a leeway, most preferred first.
+fn shifts_in(earlier: Int, later: Int) -> List<Int> {
+  var shifts: List<Int> = [0]
+  for minutes in 1..=max(earlier, later) {
+    if minutes <= later { shifts.push(minutes) }
+    if minutes <= earlier { shifts.push(-minutes) }
+  }
+
+  shifts
+}
+
+// Starting four cycles later keeps a first departure from going below 0.
+fn shifted(line: Line, shift: Int, cycle: Int) -> Line {
+  Line { ..line, first_departure: line.first_departure + 4 * cycle + shift }
+}
+
+fn Listed.meets(self, lines: [Line], cycle: Int) -> Bool {
+  arrivals = watch(lines[@change.from], @transfer.hub, cycle).arrivals
+  departures = watch(lines[@change.to], @transfer.hub, cycle).departures
+  connections = arrivals.map(arrival => wait_for_train(@change, arrival, departures, cycle))
+  report(@change, @transfer, connections).is_empty()
+}
+
+// One combination of shifts, and the transfers that don't meet with it.
+data Trial { shifts: List<Int>, at_fault: List<Transfer> }
+
+// Tries every combination, in the order that the planner prefers them.
+fn trials(lines: [Line], leeways: [(Reach, Reach)], listed: [Listed], cycle: Int) -> List<Trial> {
+  var combinations: List<List<Int>> = [[]]
+  for (earlier, later) in leeways {
+    combinations =
+      combinations.flat_map(start => shifts_in(earlier, later).map(next => start + [next]))
+  }
+
+  combinations.map(shifts => {
+    moved = List.filled_by(lines.size, at => shifted(lines[at], shifts[at], cycle))
+    at_fault = listed.filter(each => not each.meets(moved, cycle)).map(each => each.transfer)
+    Trial { shifts, at_fault }
+  })
+}
+
+fn plan_of(lines: [Line], listed: [Listed], cycle: Int) -> Plan {
+  var plan = Plan.new(cycle)
+  for line in lines { plan.add_line(line) }
+  for each in listed {
+    each.change.list(edit plan, each.transfer)
+    if each.change.is_allowed_short { plan.allow_short_transfer(each.transfer) }
+  }
+
+  plan
+}
+
+fn expect_fit_as_model(lines: [Line], leeways: [(Reach, Reach)], listed: [Listed], cycle: Int) {
+  var plan = plan_of(lines, listed, cycle)
+  for at, (earlier, later) in leeways {
+    if earlier + later > 0 { plan.set_leeway(lines[at].name, earlier, later) }
+  }
+
+  tried = trials(lines, leeways, listed, cycle)
+  if tried.first_where(trial => trial.at_fault.is_empty()) is some(best) {
+    fit = plan.fit()
+    expect fit.shifts.keys() == lines.map(line => line.name) and fit.shifts.values() == best.shifts
+    moved = List.filled_by(lines.size, at => shifted(lines[at], best.shifts[at], cycle))
+    built = plan_of(moved, listed, cycle).build()
+    expect fit.timetable.cycle == cycle
+    expect fit.timetable.lines.entry_list() == built.lines.entry_list()
+    expect fit.timetable.transfers.entry_list() == built.transfers.entry_list()
+    return
+  }
+
+  var left = listed.map(each => each.transfer)
+  for each in reverse listed {
+    others = left.filter(transfer => transfer != each.transfer)
+    if tried.all(trial => others.any(transfer => trial.at_fault.has(transfer))) { left = others }
+  }
+
+  expect plan.fit() fails _
+  _ = plan.fit() catch clash { expect clash.transfers == left }
+}
+
+test "shifts and clashes match the model" (
+  cycle: ShortCycle,
+  routes: [Route; 4],
+  leeways: [(Reach, Reach); 4],
+  changes: [Change; 8],
+) {
+  lines = List.filled_by(routes.size, at => routes[at].line("{at}", cycle))
+  var plan = plan_of(lines, [], cycle), listed = List<Listed>()
+  for change in changes {
+    transfer = Transfer { hub: change.hub.name, from: "{change.from}", to: "{change.to}" }
+    change.list(edit plan, transfer) catch _ { continue }  // The test above checks refusals.
+    listed.push(Listed { change, transfer })
+  }
+
+  expect_fit_as_model(lines, leeways, listed, cycle)
+}
+
+// Few of those plans need several lines to move, or have a clash of several transfers. These have
+// every line at one hub, and transfers that each meet at some of their lags.
+test "shifts and clashes match the model at a busy hub" {
+  cycle = each(6, 12)
+  var rng = random.new(each(0..150))
+  lines = List.filled_by(4, at => Line {
+    name: "{at}",
+    headway: if rng.below(4) == 0 { cycle / 2 } else { cycle },
+    first_departure: rng.below(cycle),
+    origin: "north",
+    legs: [Leg { to: "center", running_time: 1, dwell: 2 }, Leg { to: "south", running_time: 1 }],
+  })
+
+  leeways = lines.map(_ => if rng.below(5) == 0 {
+    (Reach(0), Reach(0))
+  } else {
+    (Reach(rng.below(5)), Reach(rng.below(5)))
+  })
+
+  var listed = List<Listed>()
+  for _ in 0..2 + rng.below(8) {
+    from = Few(rng.below(4))
+    to = Few(rng.below(4))
+    transfer = Transfer { hub: "center", from: "{from}", to: "{to}" }
+    if listed.any(each => each.transfer == transfer) { continue }
+    walk = Few(rng.below(3))
+    rule: Rule = if rng.below(4) == 0 {
+      :strict(walk)
+    } else {
+      :longest(walk, Spare(2 + rng.below(cycle / 2)))
+    }
+
+    change = Change { from, to, hub: :center, rule, is_allowed_short: rng.below(8) == 0 }
+    listed.push(Listed { change, transfer })
+  }
+
+  expect_fit_as_model(lines, leeways, listed, cycle)
 }
