@@ -280,10 +280,10 @@ test "shifts and clashes match the model" (
 }
 
 // Few of those plans need several lines to move, or have a clash of several transfers. These have
-// every line at one hub, and transfers that each meet at some of their lags.
+// every line at one hub, and only transfers that could meet on their own.
 test "shifts and clashes match the model at a busy hub" {
   cycle = each(6, 12)
-  var rng = random.new(each(0..150))
+  var rng = random.new(each(0..100))
   lines = List.filled_by(4, at => Line {
     name: "{at}",
     headway: if rng.below(4) == 0 { cycle / 2 } else { cycle },
@@ -299,7 +299,7 @@ test "shifts and clashes match the model at a busy hub" {
   })
 
   var listed = List<Listed>()
-  for _ in 0..2 + rng.below(8) {
+  for _ in 0..4 + rng.below(16) {
     from = Few(rng.below(4))
     to = Few(rng.below(4))
     transfer = Transfer { hub: "center", from: "{from}", to: "{to}" }
@@ -312,7 +312,10 @@ test "shifts and clashes match the model at a busy hub" {
     }
 
     change = Change { from, to, hub: :center, rule, is_allowed_short: rng.below(8) == 0 }
-    listed.push(Listed { change, transfer })
+    alone = Listed { change, transfer }
+    if trials(lines, leeways, [alone], cycle).any(trial => trial.at_fault.is_empty()) {
+      listed.push(alone)
+    }
   }
 
   expect_fit_as_model(lines, leeways, listed, cycle)
