@@ -22,35 +22,35 @@ pub type Hints {
   // How often each transfer has lately caused a dead end. Splitting its lines first finds the next
   // one sooner, and keeps the search from trying every shift of lines that have nothing to do with
   // it.
-  blame: List<Blame>,
-  dead_ends: Int where 0 <= it < dead_ends_to_fade,
+  blame: List<F64>,
 }
 
-type Blame = Int where 1 <= it <= 4 * dead_ends_to_fade * blame_for_dead_end
-
-const blame_for_dead_end = 16
-const dead_ends_to_fade = 128
-
 pub fn Hints.new(puzzle: Puzzle) -> Hints {
-  Hints {
-    guess: List.filled(puzzle.spans.size, 0),
-    blame: List.filled(puzzle.links.size, 1),
-    dead_ends: 0,
-  }
+  Hints { guess: List.filled(puzzle.spans.size, 0), blame: List.filled(puzzle.links.size, 1.0) }
 }
 
 // Has the next search start with this line where the planner put it.
 pub fn Hints.try_unmoved(edit self, line: Size) { @guess[line] = 0 }
 
+// Older blame fades back toward 1. The figures were chosen by running bench/main.stet.
 fn Hints.note_dead_end(edit self, link: Size) {
-  @blame[link] += blame_for_dead_end
-  if @dead_ends + 1 < dead_ends_to_fade {
-    @dead_ends += 1
-    return
+  for edit blame in @blame { blame = 1.0 + (blame - 1.0) * 0.995 }
+  @blame[link] += 16.0
+}
+
+// Picks the line to decide next, which is one with much blame and a wide span. Returns none if
+// every line is down to one shift.
+fn Hints.busiest_line(self, spans: [Span], links_of: [List<Size>]) -> Size? {
+  var best: Size? = none, best_score = 0.0
+  for line, span in spans {
+    if span.width() == 0 { continue }
+    var blame = 0.0
+    for at in links_of[line] { blame += @blame[at] }
+    score = blame * blame * F64(span.width())
+    if best is none or score > best_score { (best, best_score) = (line, score) }
   }
 
-  @dead_ends = 0
-  for edit blame in @blame { blame = (blame + 1) / 2 }
+  best
 }
 
 // A part of the search that's still to do. A line is stale if its span has changed since its
@@ -82,7 +82,7 @@ pub fn Puzzle.solve(self, is_kept: [Bool], spans: [Span], edit hints: Hints) -> 
       return shifts
     }
 
-    line = @line_to_split(is_kept, branch.spans, shifts, hints.blame) else continue
+    line = hints.busiest_line(branch.spans, links_of) else continue
     (near, far) = branch.spans[line].halves(shifts[line])
     for half in [far, near] {
       var part = copy branch
@@ -109,10 +109,13 @@ fn Puzzle.links_of_lines(self, is_kept: [Bool]) -> List<List<Size>> {
 // Trims shifts that can't work from the ends of the spans. Returns a transfer that can't meet in
 // them, if it comes to one.
 fn Puzzle.narrow(self, edit branch: Branch, links_of: [List<Size>]) -> Size? {
-  while branch.is_stale.find(true) is some(line) {
-    branch.is_stale[line] = false
-    for at in links_of[line] {
-      if not branch.narrow_by(@links[at]) { return at }
+  while branch.is_stale.has(true) {
+    for line, links in links_of {
+      if not branch.is_stale[line] { continue }
+      branch.is_stale[line] = false
+      for at in links {
+        if not branch.narrow_by(@links[at]) { return at }
+      }
     }
   }
 
@@ -135,33 +138,4 @@ fn Puzzle.all_meet_at(self, is_kept: [Bool], shifts: [Shift]) -> Bool {
   every at, link in @links {
     not is_kept[at] or link.meets(shifts[link.ends.to] - shifts[link.ends.from])
   }
-}
-
-// Picks a line of a transfer that doesn't meet at these shifts. It favors one with a wide span and
-// much blame. Returns none if no such line has another shift to take.
-fn Puzzle.line_to_split(
-  self,
-  is_kept: [Bool],
-  spans: [Span],
-  shifts: [Shift],
-  blame: [Blame],
-) -> Size? {
-  var total = List.filled(spans.size, 0), is_at_fault = List.filled(spans.size, false)
-  for at, link in @links {
-    if not is_kept[at] { continue }
-    total[link.ends.from] += blame[at]
-    total[link.ends.to] += blame[at]
-    if not link.meets(shifts[link.ends.to] - shifts[link.ends.from]) {
-      is_at_fault[link.ends.from] = true
-      is_at_fault[link.ends.to] = true
-    }
-  }
-
-  var best: Size? = none, best_score = 0
-  for line, span in spans {
-    score = total[line] * span.width()
-    if is_at_fault[line] and score > best_score { (best, best_score) = (line, score) }
-  }
-
-  best
 }
