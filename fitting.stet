@@ -39,7 +39,7 @@ pub fn Plan.fit(self) -> Fit fails Clash {
 fn Plan.puzzle(self) -> Puzzle {
   spans = @lines.map((name, line) => @leeway(name).span(line.headway))
   links = @minimum_walks.map((transfer, walk) => @link(transfer, walk, spans))
-  Puzzle.new(spans, links)
+  Puzzle.new(@lines.map((_, line) => line.headway), spans, links)
 }
 
 // A line with no leeway stays where it is.

@@ -8,10 +8,18 @@ import ./leeway { Shift, Span }
 import ./links { Link }
 
 // A plan as numbers. Lines and transfers are known by their positions in it.
-pub type Puzzle { pub readonly spans: List<Span>, pub readonly links: List<Link> }
+pub type Puzzle {
+  headways: List<Int>,
+  pub readonly spans: List<Span>,
+  pub readonly links: List<Link>,
+}
 
-pub fn Puzzle.new(take spans: List<Span>, take links: List<Link>) -> Puzzle {
-  Puzzle { spans, links }
+pub fn Puzzle.new(
+  take headways: List<Int>,
+  take spans: List<Span>,
+  take links: List<Link>,
+) -> Puzzle {
+  Puzzle { headways, spans, links }
 }
 
 // What earlier searches of a puzzle have learned. It steers the next one, and rules nothing out.
@@ -66,9 +74,14 @@ fn Branch.set(edit self, line: Size, span: Span) {
 // Returns a shift from each span, such that every transfer that's kept meets, if there are any.
 pub fn Puzzle.solve(self, is_kept: [Bool], spans: [Span], edit hints: Hints) -> List<Shift>? {
   links_of = @links_of_lines(is_kept)
-  var pending: List<Branch> = [
-    Branch { spans: copy spans, is_stale: List.filled(spans.size, true) },
-  ]
+  var start = Branch { spans: copy spans, is_stale: List.filled(spans.size, true) }
+
+  // Holding one line still spares the search from meeting each dead end again at every minute.
+  if @can_turn(is_kept, spans) and hints.busiest_line(spans, links_of) is some(line) {
+    start.set(line, Span.of(spans[line].nearest(hints.guess[line])))
+  }
+
+  var pending: List<Branch> = [start]
   while pending.pop() is some(next) {
     var branch = next
     if @narrow(edit branch, links_of) is some(link) {
@@ -104,6 +117,16 @@ fn Puzzle.links_of_lines(self, is_kept: [Bool]) -> List<List<Size>> {
   }
 
   links_of
+}
+
+// Whether every line that has a transfer is free to go right round its headway. Any shifts that
+// work can then be turned round the clock together, until one line is wherever we like.
+fn Puzzle.can_turn(self, is_kept: [Bool], spans: [Span]) -> Bool {
+  every at, link in @links {
+    not is_kept[at]
+      or (spans[link.ends.from].width() + 1 >= @headways[link.ends.from]
+        and spans[link.ends.to].width() + 1 >= @headways[link.ends.to])
+  }
 }
 
 // Trims shifts that can't work from the ends of the spans. Returns a transfer that can't meet in

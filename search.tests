@@ -8,7 +8,7 @@ fn link(from: Size, to: Size, spans: [Span], good: [Int]) -> Link {
 }
 
 fn solution(spans: [Span], links: [Link], is_kept: [Bool]) -> List<Shift>? {
-  puzzle = Puzzle.new(copy spans, copy links)
+  puzzle = Puzzle.new(List.filled(spans.size, 60), copy spans, copy links)
   var hints = Hints.new(puzzle)
   puzzle.solve(is_kept, spans, edit hints)
 }

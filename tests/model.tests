@@ -282,7 +282,7 @@ test "shifts and clashes match the model" (
 // Few of those plans need several lines to move, or have a clash of several transfers. These have
 // every line at one hub, and only transfers that could meet on their own.
 test "shifts and clashes match the model at a busy hub" {
-  cycle = each(6, 12)
+  (cycle, is_free) = each((6, false), (12, false), (6, true))
   var rng = random.new(each(0..100))
   lines = List.filled_by(4, at => Line {
     name: "{at}",
@@ -292,11 +292,17 @@ test "shifts and clashes match the model at a busy hub" {
     legs: [Leg { to: "center", running_time: 1, dwell: 2 }, Leg { to: "south", running_time: 1 }],
   })
 
-  leeways = lines.map(_ => if rng.below(5) == 0 {
-    (Reach(0), Reach(0))
-  } else {
-    (Reach(rng.below(5)), Reach(rng.below(5)))
-  })
+  // With 3 minutes each way in a cycle of 6, every line can go right round the clock.
+  var leeways = List<(Reach, Reach)>()
+  for _ in lines {
+    if is_free {
+      leeways.push((3, 3))
+    } else if rng.below(5) == 0 {
+      leeways.push((0, 0))
+    } else {
+      leeways.push((Reach(rng.below(5)), Reach(rng.below(5))))
+    }
+  }
 
   var listed = List<Listed>()
   for _ in 0..4 + rng.below(16) {
