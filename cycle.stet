@@ -80,3 +80,32 @@ pub proof fn has_only_trains(minutes: [Int], headway: Int, cycle: Int, time: Int
   // Each lap is a whole number of headways, so it keeps a train in step.
   prove cycle == minutes.size * headway
 }
+
+// A time is in step with a moved train exactly when it would have been before both were moved.
+pub proof fn stays_in_step(time: Int, moved: Int, given: Int, shift: Int, headway: Int) {
+  require headway > 0, (moved - given - shift).floor_mod(headway) == 0
+  claim (time.floor_mod(headway) == moved.floor_mod(headway))
+    == ((time - shift).floor_mod(headway) == given.floor_mod(headway))
+
+  spec laps = (moved - given - shift).floor_div(headway)
+  if time.floor_mod(headway) == moved.floor_mod(headway) {
+    ignores_laps(
+      given,
+      time - shift,
+      laps + time.floor_div(headway) - moved.floor_div(headway),
+      headway,
+    )
+  } else if (time - shift).floor_mod(headway) == given.floor_mod(headway) {
+    ignores_laps(
+      time,
+      moved,
+      laps + given.floor_div(headway) - (time - shift).floor_div(headway),
+      headway,
+    )
+  }
+}
+
+proof fn ignores_laps(time: Int, later: Int, laps: Int, headway: Int) {
+  require headway > 0, later == time + laps * headway
+  claim later.floor_mod(headway) == time.floor_mod(headway)
+}

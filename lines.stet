@@ -1,6 +1,6 @@
 // A line as the planner describes it, and its times in the cycle.
 
-import ./cycle { Series, divides, has_every_train, has_only_trains, is_regular }
+import ./cycle { Series, divides, has_every_train, has_only_trains, is_regular, stays_in_step }
 
 // A service in one direction. Its way back is another Line. All times are in whole minutes.
 pub data Line {
@@ -76,6 +76,7 @@ internal fn Line.times(self, cycle: Int) -> LineTimes {
 // Returns the line with all of its trains that many minutes later, or earlier if it's negative.
 internal fn Line.moved(self, shift: Int) -> Line {
   proved require @headway > 0, @first_departure >= 0
+  claim result.is_moved(self, shift) and result.first_departure >= 0
 
   // The timetable repeats after a headway, which keeps the first departure from going out of range.
   leaving = Series.new(@headway, @headway, @first_departure).later_by(shift.floor_mod(@headway))
@@ -148,6 +149,45 @@ pub spec fn Line.train_departs(self, stop: Str, time: Int) -> Bool {
   }
 }
 
+// Whether this is the given line, with nothing changed but that its trains are `shift` minutes
+// later.
+pub spec fn Line.is_moved(self, given: Line, shift: Int) -> Bool {
+  @name == given.name
+    and @headway == given.headway
+    and @origin == given.origin
+    and @legs == given.legs
+    and @headway > 0
+    and (@first_departure - given.first_departure - shift).floor_mod(@headway) == 0
+}
+
+pub proof fn moves_every_train(line: Line, given: Line, shift: Int, stop: Str, time: Int) {
+  require line.is_moved(given, shift)
+  claim line.train_arrives(stop, time) == given.train_arrives(stop, time - shift)
+  claim line.train_departs(stop, time) == given.train_departs(stop, time - shift)
+
+  prove every at, leg in line.legs {
+    (time.floor_mod(line.headway)
+        == (line.start_of_leg(at) + leg.running_time).floor_mod(line.headway))
+      == ((time - shift).floor_mod(line.headway)
+        == (given.start_of_leg(at) + leg.running_time).floor_mod(line.headway))
+  } by {
+    stays_in_step(
+      time,
+      line.start_of_leg(at) + leg.running_time,
+      given.start_of_leg(at) + leg.running_time,
+      shift,
+      line.headway,
+    )
+  }
+
+  prove every at in 0..line.legs.size {
+    (time.floor_mod(line.headway) == line.start_of_leg(at).floor_mod(line.headway))
+      == ((time - shift).floor_mod(line.headway) == given.start_of_leg(at).floor_mod(line.headway))
+  } by {
+    stays_in_step(time, line.start_of_leg(at), given.start_of_leg(at), shift, line.headway)
+  }
+}
+
 pub proof fn lists_every_train(times: LineTimes, line: Line, stop: Str, cycle: Int, time: Int) {
   require times.follows(line, cycle), cycle > 0, not line.has_negative_time()
   claim if line.train_arrives(stop, time) { times.arrives(stop, time.floor_mod(cycle)) }
@@ -179,6 +219,18 @@ pub proof fn lists_only_trains(times: LineTimes, line: Line, stop: Str, cycle: I
       is some(at) {
     prove line.start_of_leg(at) >= 0
     has_only_trains(times.legs[at].departures, line.headway, cycle, time)
+  }
+}
+
+pub proof fn lists_only_arrivals(times: LineTimes, line: Line, stop: Str, cycle: Int, time: Int) {
+  require times.follows(line, cycle), cycle > 0, not line.has_negative_time()
+  require times.arrives(stop, time.floor_mod(cycle))
+  claim line.train_arrives(stop, time)
+
+  if times.legs.find_where(leg => leg.to == stop and leg.arrivals.has(time.floor_mod(cycle)))
+      is some(at) {
+    prove line.start_of_leg(at) >= 0
+    has_only_trains(times.legs[at].arrivals, line.headway, cycle, time)
   }
 }
 
