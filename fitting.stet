@@ -5,6 +5,7 @@ part of clockface
 import ./choosing { clashing_links, preferred_shifts }
 import ./leeway { Shift, Span }
 import ./links { Ends, Link }
+import ./meeting { Meeting }
 import ./search { Hints, Puzzle }
 
 // How many minutes later each line runs, in the order that they were added, and the timetable that
@@ -67,7 +68,7 @@ fn Plan.link(self, transfer: Transfer, minimum_walk: Int, spans: [Span]) -> Link
     meets.push(not @is_at_fault(transfer, waits))
   }
 
-  Link.new(ends, known, meets)
+  Link.new(proof_only(@meeting(transfer)), ends, known, meets)
 }
 
 fn Plan.position(self, line: Str) -> Size {
@@ -96,4 +97,18 @@ fn Plan.listed_where(self, is_kept: [Bool]) -> List<Transfer> {
   }
 
   kept
+}
+
+// What the planner gave for a listed transfer.
+spec fn Plan.meeting(self, transfer: Transfer) -> Meeting {
+  require @minimum_walks.has(transfer)
+
+  Meeting {
+    from: @lines[transfer.from],
+    to: @lines[transfer.to],
+    hub: transfer.hub,
+    minimum_walk: @minimum_walks[transfer],
+    longest_wait: @longest_waits.get(transfer),
+    is_allowed_short: @allowed_short.has(transfer),
+  }
 }

@@ -48,3 +48,29 @@ internal fn Leeway.span(self, headway: Int) -> Span {
   earlier = min(@earlier, max((headway - 1) / 2, headway - 1 - @later))
   Span { low: -earlier, high: min(@later, headway - 1 - earlier) }
 }
+
+pub spec fn Span.has(self, shift: Int) -> Bool { @low <= shift <= @high }
+
+// Each line has a shift, which is in its span.
+pub spec fn is_within(shifts: [Int], spans: [Span]) -> Bool {
+  shifts.size == spans.size and every line, span in spans { span.has(shifts[line]) }
+}
+
+// Each line's span is a part of its wider one.
+pub spec fn is_narrower(spans: [Span], wider: [Span]) -> Bool {
+  spans.size == wider.size and every line, span in spans {
+    wider[line].low <= span.low and span.high <= wider[line].high
+  }
+}
+
+// A shift in the span that gives the same trains as this one. A span that's narrower than the
+// headway may not have one, and then any shift in it will do.
+pub spec fn Span.wrap(self, shift: Int, headway: Int) -> Int {
+  opaque
+
+  require headway > 0
+  claim @has(result) and if @has(shift) { result == shift }
+  claim if @has(shift) or @high - @low + 1 >= headway { (result - shift).floor_mod(headway) == 0 }
+
+  if @has(shift) { shift } else { min(@low + (shift - @low).floor_mod(headway), @high) }
+}

@@ -1,10 +1,30 @@
+import ./lines { Line }
 import ./links { Ends }
+import ./meeting { Meeting }
+
+// Only proofs read a link's meeting, so any will do here.
+spec fn any_meeting() -> Meeting {
+  line = Line { name: "", headway: 60, first_departure: 0, origin: "", legs: [] }
+  Meeting {
+    from: line,
+    to: line,
+    hub: "",
+    minimum_walk: 0,
+    longest_wait: none,
+    is_allowed_short: false,
+  }
+}
 
 // A transfer between two lines, which meets at just the lags listed.
 fn link(from: Size, to: Size, spans: [Span], good: [Int]) -> Link {
   ends = Ends { from, to }
   known = ends.lags(spans)
-  Link.new(ends, known, List.filled_by(known.high - known.low + 1, at => good.has(known.low + at)))
+  Link.new(
+    proof_only(any_meeting()),
+    ends,
+    known,
+    List.filled_by(known.high - known.low + 1, at => good.has(known.low + at)),
+  )
 }
 
 fn solution(spans: [Span], links: [Link], is_kept: [Bool]) -> List<Shift>? {
