@@ -1,19 +1,46 @@
 // Picks the answer that the planner asked for, by searching a puzzle again and again.
 
-import ./leeway { Shift, Span }
+import ./leeway { Shift, Span, is_narrower, is_preferred, is_within, rank, wins_at }
 import ./search { Hints, Puzzle }
+
+// Each shift is in its line's span, and they make every transfer meet.
+pub spec fn solves(puzzle: Puzzle, spans: [Span], shifts: [Int]) -> Bool {
+  is_within(shifts, spans) and every link in puzzle.links { link.meets_with(shifts) }
+}
 
 // Returns the shifts that make every transfer meet and move the first line least, then the second,
 // and so on. Returns none if no shifts make them all meet.
 pub fn preferred_shifts(puzzle: Puzzle, edit hints: Hints) -> List<Shift>? {
-  all = List.filled(puzzle.links.size, true)
+  proved require hints.are_for(puzzle)
+  claim hints.are_for(puzzle)
+  claim if result is some(shifts) { solves(puzzle, puzzle.spans, shifts) }
+  claim every other: List<Int> {
+    if solves(puzzle, puzzle.spans, other) {
+      result is some(shifts) and is_preferred(shifts, other)
+    }
+  }
+
   var spans = copy puzzle.spans
-  var best = try puzzle.solve(all, spans, edit hints)
+  var best = try solve_all(puzzle, spans, edit hints)
   for line in 0..spans.size {
-    while spans[line].better_than(best[line]) is some(better) {
-      spans[line] = better
-      hints.try_unmoved(line)
-      best = puzzle.solve(all, spans, edit hints) else break
+    invariant hints.are_for(puzzle)
+      and is_narrower(spans, puzzle.spans)
+      and solves(puzzle, spans, best)
+    invariant every done in 0..line { spans[done].low == spans[done].high }
+    invariant every later in line..spans.size { spans[later] == puzzle.spans[later] }
+    invariant every other: List<Int> {
+      if solves(puzzle, puzzle.spans, other) {
+        every done in 0..line { wins_at(best, other, done) }
+      }
+    }
+
+    spec before = best
+    best = move_least(puzzle, spans, line, best, edit hints)
+    prove every done in 0..line { best[done] == before[done] }
+    prove every other: List<Int> {
+      if solves(puzzle, puzzle.spans, other) { wins_at(best, other, line) }
+    } by {
+      prove if every done in 0..line { best[done] == other[done] } { solves(puzzle, spans, other) }
     }
 
     spans[line] = Span.of(best[line])
@@ -22,14 +49,96 @@ pub fn preferred_shifts(puzzle: Puzzle, edit hints: Hints) -> List<Shift>? {
   best
 }
 
+// Starts from shifts that work, and returns some that move this line as little as the spans allow.
+fn move_least(
+  puzzle: Puzzle,
+  spans: [Span],
+  line: Size,
+  take start: List<Shift>,
+  edit hints: Hints,
+) -> List<Shift> {
+  proved require hints.are_for(puzzle), is_narrower(spans, puzzle.spans), line < spans.size
+  proved require solves(puzzle, spans, start)
+  claim hints.are_for(puzzle) and solves(puzzle, spans, result)
+  claim every other: List<Int> {
+    if solves(puzzle, spans, other) { rank(result[line]) <= rank(other[line]) }
+  }
+
+  var best = start
+  while spans[line].better_than(best[line]) is some(better) {
+    invariant hints.are_for(puzzle) and solves(puzzle, spans, best)
+    decreases rank(best[line])
+
+    var narrowed = copy spans
+    narrowed[line] = better
+    prove every other: List<Int> {
+      if solves(puzzle, spans, other) and rank(other[line]) < rank(best[line]) {
+        solves(puzzle, narrowed, other)
+      }
+    }
+
+    hints.try_unmoved(line)
+    best = solve_all(puzzle, narrowed, edit hints) else break
+  }
+
+  best
+}
+
+fn solve_all(puzzle: Puzzle, spans: [Span], edit hints: Hints) -> List<Shift>? {
+  proved require hints.are_for(puzzle), is_narrower(spans, puzzle.spans)
+  claim hints.are_for(puzzle) and if result is some(shifts) { solves(puzzle, spans, shifts) }
+  claim every other: List<Int> {
+    if solves(puzzle, spans, other) { result is not none }
+  }
+
+  puzzle.solve(List.filled(puzzle.links.size, true), spans, edit hints)
+}
+
 // Says which transfers are in the clash, for a puzzle whose transfers can't all meet. From the last
 // to the first, each is dropped if the others that are left still can't.
 pub fn clashing_links(puzzle: Puzzle, edit hints: Hints) -> List<Bool> {
+  proved require hints.are_for(puzzle)
+  proved require every shifts: List<Int> { not solves(puzzle, puzzle.spans, shifts) }
+  claim is_clash(puzzle, result, 0)
+
   var is_kept = List.filled(puzzle.links.size, true)
   for at in reverse 0..is_kept.size {
+    invariant hints.are_for(puzzle) and is_clash(puzzle, is_kept, at)
+    invariant every earlier in 0..at { is_kept[earlier] }
+
+    spec before = is_kept
     is_kept[at] = false
-    is_kept[at] = puzzle.solve(is_kept, puzzle.spans, edit hints) is not none
+    found = puzzle.solve(is_kept, puzzle.spans, edit hints)
+    is_kept[at] = found is not none
+    prove if found is some(shifts) { is_kept == before and spares(puzzle, is_kept, at, shifts) }
+    prove every later in at + 1..is_kept.size {
+      every shifts: List<Int> {
+        if spares(puzzle, before, later, shifts) { spares(puzzle, is_kept, later, shifts) }
+      }
+    }
   }
 
   is_kept
+}
+
+// The transfers that are kept can't all meet, and none of them from `start` on could be dropped.
+pub spec fn is_clash(puzzle: Puzzle, is_kept: [Bool], start: Int) -> Bool {
+  is_kept.size == puzzle.links.size
+    and (every shifts: List<Int> {
+      not (is_within(shifts, puzzle.spans) and puzzle.works(is_kept, shifts))
+    })
+    and every at in max(start, 0)..is_kept.size {
+      if is_kept[at] {
+        any shifts: List<Int> { spares(puzzle, is_kept, at, shifts) }
+      }
+    }
+}
+
+// The shifts work for every transfer before this one, and for those after it that are kept.
+pub spec fn spares(puzzle: Puzzle, is_kept: [Bool], spared: Int, shifts: [Int]) -> Bool {
+  is_kept.size == puzzle.links.size
+    and is_within(shifts, puzzle.spans)
+    and every at, link in puzzle.links {
+      if at < spared or (at > spared and is_kept[at]) { link.meets_with(shifts) }
+    }
 }

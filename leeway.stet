@@ -74,3 +74,21 @@ pub spec fn Span.wrap(self, shift: Int, headway: Int) -> Int {
 
   if @has(shift) { shift } else { min(@low + (shift - @low).floor_mod(headway), @high) }
 }
+
+// A shift's place in the planner's order, which is 0, +1, -1, +2, -2 and so on.
+pub spec fn rank(shift: Int) -> Int {
+  if shift > 0 { 2 * shift - 1 } else { -2 * shift }
+}
+
+// At the first line where they differ, if there is one, `shifts` has the one that the planner
+// prefers.
+pub spec fn is_preferred(shifts: [Int], other: [Int]) -> Bool {
+  shifts.size == other.size and every line in 0..shifts.size { wins_at(shifts, other, line) }
+}
+
+pub spec fn wins_at(shifts: [Int], other: [Int], line: Int) -> Bool {
+  0 <= line < min(shifts.size, other.size)
+    and if every before in 0..line { shifts[before] == other[before] } {
+      rank(shifts[line]) <= rank(other[line])
+    }
+}
