@@ -8,7 +8,7 @@ pub module
 must be proved
 must only panic explicitly
 
-part fitting
+part fitting, proofs/fitting
 
 import ./cycle { divides }
 import ./leeway { max_leeway }
@@ -450,6 +450,17 @@ fn Plan.waits_between(
   from: LineTimes,
   to: LineTimes,
 ) -> Waits {
+  proved require @minimum_walks.get(transfer) == minimum_walk
+  proved require any minute: Int { to.departs(transfer.hub, minute) }
+  proved require every minute: Int {
+    if from.arrives(transfer.hub, minute) or to.departs(transfer.hub, minute) {
+      0 <= minute < @cycle
+    }
+  }
+
+  claim result.minimum_walk == minimum_walk and result.longest_wait == @longest_waits.get(transfer)
+  claim are_connections(result.connections, from, to, transfer.hub, @least_wait(transfer), @cycle)
+
   longest_wait = @longest_waits.get(transfer)
   takes_later_train = longest_wait is not none and not @allowed_short.has(transfer)
   least_wait = if takes_later_train { minimum_walk } else { 0 }

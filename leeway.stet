@@ -44,6 +44,7 @@ pub fn Span.better_than(self, shift: Shift) -> Span? {
 // this has only the one that the planner prefers.
 internal fn Leeway.span(self, headway: Int) -> Span {
   require headway > 0
+  claim result.stands_for(self, headway)
 
   earlier = min(@earlier, max((headway - 1) / 2, headway - 1 - @later))
   Span { low: -earlier, high: min(@later, headway - 1 - earlier) }
@@ -90,5 +91,14 @@ pub spec fn wins_at(shifts: [Int], other: [Int], line: Int) -> Bool {
   0 <= line < min(shifts.size, other.size)
     and if every before in 0..line { shifts[before] == other[before] } {
       rank(shifts[line]) <= rank(other[line])
+    }
+}
+
+// The span is part of the leeway. If it leaves a shift out, it has a whole headway of better ones.
+pub spec fn Span.stands_for(self, leeway: Leeway, headway: Int) -> Bool {
+  -leeway.earlier <= @low
+    and @high <= leeway.later
+    and every shift in -leeway.earlier..leeway.later + 1 {
+      @has(shift) or (@high - @low + 1 >= headway and max(rank(@low), rank(@high)) <= rank(shift))
     }
 }

@@ -181,3 +181,15 @@ pub proof fn repeats(meeting: Meeting, lag: Int, from_shift: Int, to_shift: Int)
 
   only_lag_matters(meeting, meeting, from_shift, to_shift, lag)
 }
+
+pub proof fn repeats_after_headway(meeting: Meeting, lag: Int, headway: Int) {
+  require meeting.from.headway > 0, meeting.to.headway > 0
+  require headway == meeting.from.headway or headway == meeting.to.headway
+  claim meeting.meets(lag) == meeting.meets(lag - headway)
+
+  if headway == meeting.from.headway {
+    repeats(meeting, lag, headway, 0)
+  } else {
+    repeats(meeting, lag - headway, 0, headway)
+  }
+}
