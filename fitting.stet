@@ -63,6 +63,8 @@ pub fn Plan.fit(self) -> Fit fails Clash {
     }
   }
 
+  claim terminates
+
   puzzle = @puzzle()
   var hints = Hints.new(puzzle)
   best = preferred_shifts(puzzle, edit hints) else {

@@ -61,6 +61,7 @@ pub fn Link.new(meeting: ProofOnly<Meeting>, ends: Ends, known: Lags, meets: [Bo
 // Returns the lowest and the highest of these lags at which the transfer meets, if there are any.
 pub fn Link.good_lags(self, lags: Lags) -> Lags? {
   proved require @known.covers(lags)
+  claim if result is some(good) { lags.covers(good) }
   claim every lag in lags.low..lags.high + 1 {
     if @meeting.meets(lag) { result is some(good) and good.has(lag) }
   }

@@ -125,9 +125,37 @@ fn Hints.busiest_line(self, spans: [Span], links_of: [List<Size>]) -> Size? {
 // transfers were last looked at.
 type Branch { spans: List<Span>, is_stale: List<Bool> } where is_stale.size == spans.size
 
+// These get smaller as the search goes on, which shows that it ends.
+spec fn Branch.total_width(self) -> Int { @spans.sum(span => span.high - span.low) }
+
+spec fn Branch.narrowing_left(self) -> Int {
+  @total_width() + @is_stale.count(is_stale => is_stale)
+}
+
+spec fn Branch.search_left(self) -> Int {
+  claim result > 0
+
+  3.power(@total_width())
+}
+
+proof fn splitting_leaves_less(whole: Branch, near: Branch, far: Branch) {
+  require near.total_width() < whole.total_width(), far.total_width() < whole.total_width()
+  claim near.search_left() + far.search_left() < whole.search_left()
+
+  power_grows(near.total_width(), whole.total_width())
+  power_grows(far.total_width(), whole.total_width())
+}
+
+proof fn power_grows(small: Int, large: Int) {
+  require 0 <= small < large
+  claim 3 * 3.power(small) <= 3.power(large)
+}
+
 fn Branch.set(edit self, line: Size, span: Span) {
-  proved require line < @spans.size
+  proved require line < @spans.size, @spans[line].low <= span.low, span.high <= @spans[line].high
   claim @spans == (old @spans).with_item_at(line, span)
+  claim @total_width() == (old self).total_width() - (old @spans)[line].width() + span.width()
+  claim @narrowing_left() <= (old self).narrowing_left()
 
   if span == @spans[line] { return }
   @spans[line] = span
@@ -187,6 +215,9 @@ fn Puzzle.search(
       }
     }
 
+    decreases pending.sum(branch => branch.search_left())
+
+    spec whole = next
     var branch = next
     if @narrow(edit branch, links_of, proof_only(is_kept)) is some(link) {
       hints.note_dead_end(link)
@@ -201,6 +232,7 @@ fn Puzzle.search(
 
     line = hints.busiest_line(branch.spans, links_of) else continue
     (near, far) = branch.split(line, guess[line])
+    proof splitting_leaves_less(whole, near, far)
     pending.push(far)
     pending.push(near)
   }
@@ -211,6 +243,7 @@ fn Puzzle.search(
 // Splits a line's span in two. The branch that has the shift comes first.
 fn Branch.split(take self, line: Size, shift: Shift) -> (Branch, Branch) {
   proved require line < @spans.size, @spans[line].low < @spans[line].high
+  claim max(result.0.total_width(), result.1.total_width()) < (old self).total_width()
   claim is_narrower(result.0.spans, old @spans) and is_narrower(result.1.spans, old @spans)
   claim every shifts: List<Int> {
     if is_within(shifts, old @spans) {
@@ -304,6 +337,7 @@ fn Puzzle.narrow(
 ) -> Size? {
   proved require is_narrower(branch.spans, @spans), @lists_kept(links_of, is_kept)
   claim is_narrower(branch.spans, old branch.spans)
+  claim branch.total_width() <= (old branch).total_width()
   claim if result is some(at) { at < @links.size }
   claim every shifts: List<Int> {
     if is_within(shifts, old branch.spans) and @works(is_kept, shifts) {
@@ -313,14 +347,19 @@ fn Puzzle.narrow(
 
   while branch.is_stale.has(true) {
     invariant @keeps_what_works(is_kept, branch.spans, old branch.spans)
+    decreases branch.narrowing_left()
 
+    spec before = branch
     for line, links in links_of {
       invariant @keeps_what_works(is_kept, branch.spans, old branch.spans)
+      invariant branch.narrowing_left() < before.narrowing_left()
+        or (branch == before and every done in 0..line { not before.is_stale[done] })
 
       if not branch.is_stale[line] { continue }
       branch.is_stale[line] = false
       for at in links {
         invariant @keeps_what_works(is_kept, branch.spans, old branch.spans)
+        invariant branch.narrowing_left() < before.narrowing_left()
 
         if not branch.narrow_by(@links[at]) { return at }
       }
@@ -339,7 +378,7 @@ spec fn Puzzle.keeps_what_works(self, is_kept: [Bool], spans: [Span], before: [S
 // Returns false if the transfer can't meet in these spans.
 fn Branch.narrow_by(edit self, link: Link) -> Bool {
   proved require knows_lags(link, @spans)
-  claim is_narrower(@spans, old @spans)
+  claim is_narrower(@spans, old @spans) and @narrowing_left() <= (old self).narrowing_left()
   claim every shifts: List<Int> {
     if is_within(shifts, old @spans) and link.meets_with(shifts) {
       result and is_within(shifts, @spans)
