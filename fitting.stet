@@ -44,6 +44,19 @@ pub fn Plan.fit(self) -> Fit fails Clash {
     }
   }
 
+  // No transfer is dropped to make the rest meet. Nobody is sent to a train that they can't walk
+  // to, unless the marked call allowed that, and nobody waits for more than the longest wait.
+  claim if succeeds {
+    every transfer, walk in @minimum_walks {
+      result.timetable.transfers.get(transfer) is some(found)
+        and not found.connections.is_empty()
+        and every connection in found.connections {
+          (@allowed_short.has(transfer) or connection.wait >= walk)
+            and if @longest_waits.get(transfer) is some(longest) { connection.wait <= longest }
+        }
+    }
+  }
+
   // If any shifts work, it succeeds, with the ones that the order of the lines prefers.
   claim if succeeds { @is_fitted_by(result.in_order()) }
   claim every other: List<Int> {
@@ -194,6 +207,35 @@ fn Plan.listed_where(self, is_kept: [Bool]) -> List<Transfer> {
   }
 
   kept
+}
+
+// At every stop, a fitted timetable has just the trains that the planner's figures describe, each
+// moved by the shift that the planner is told.
+pub proof fn every_train_moves_by_its_shift(plan: Plan, name: Text, stop: Str, time: Int) {
+  require plan.lines.has(name)
+
+  spec line = plan.lines[name]
+  spec minute = time.floor_mod(plan.cycle)
+  claim if plan.fit() returns fit {
+    fit.timetable.lines.get(name) is some(times)
+      and fit.shifts.get(name) is some(shift)
+      and times.arrives(stop, minute) == line.train_arrives(stop, time - shift)
+      and times.departs(stop, minute) == line.train_departs(stop, time - shift)
+  }
+
+  if plan.fit() returns fit {
+    spec moved = plan.moved(fit.shifts).lines[name]
+    spec times = fit.timetable.lines[name]
+    lines.moves_every_train(moved, line, fit.shifts[name], stop, time)
+    lines.lists_every_train(times, moved, stop, plan.cycle, time)
+    if times.arrives(stop, minute) {
+      lines.lists_only_arrivals(times, moved, stop, plan.cycle, time)
+    }
+
+    if times.departs(stop, minute) {
+      lines.lists_only_trains(times, moved, stop, plan.cycle, time)
+    }
+  }
 }
 
 // The shifts, in the order of the lines. Every list of shifts below is in that order too.
