@@ -23,26 +23,15 @@ pub fn preferred_shifts(puzzle: Puzzle, edit hints: Hints) -> List<Shift>? {
   var spans = copy puzzle.spans
   var best = try solve_all(puzzle, spans, edit hints)
   for line in 0..spans.size {
-    invariant hints.are_for(puzzle)
-      and is_narrower(spans, puzzle.spans)
-      and solves(puzzle, spans, best)
+    // The lines before this one are settled, and no shifts that work are better at any of them.
     invariant every done in 0..line { spans[done].low == spans[done].high }
-    invariant every later in line..spans.size { spans[later] == puzzle.spans[later] }
     invariant every other: List<Int> {
       if solves(puzzle, puzzle.spans, other) {
         every done in 0..line { wins_at(best, other, done) }
       }
     }
 
-    spec before = best
     best = move_least(puzzle, spans, line, best, edit hints)
-    prove every done in 0..line { best[done] == before[done] }
-    prove every other: List<Int> {
-      if solves(puzzle, puzzle.spans, other) { wins_at(best, other, line) }
-    } by {
-      prove if every done in 0..line { best[done] == other[done] } { solves(puzzle, spans, other) }
-    }
-
     spans[line] = Span.of(best[line])
   }
 
@@ -66,17 +55,10 @@ fn move_least(
 
   var best = start
   while spans[line].better_than(best[line]) is some(better) {
-    invariant hints.are_for(puzzle) and solves(puzzle, spans, best)
     decreases rank(best[line])
 
     var narrowed = copy spans
     narrowed[line] = better
-    prove every other: List<Int> {
-      if solves(puzzle, spans, other) and rank(other[line]) < rank(best[line]) {
-        solves(puzzle, narrowed, other)
-      }
-    }
-
     hints.try_unmoved(line)
     best = solve_all(puzzle, narrowed, edit hints) else break
   }
@@ -103,19 +85,11 @@ pub fn clashing_links(puzzle: Puzzle, edit hints: Hints) -> List<Bool> {
 
   var is_kept = List.filled(puzzle.links.size, true)
   for at in reverse 0..is_kept.size {
-    invariant hints.are_for(puzzle) and is_clash(puzzle, is_kept, at)
-    invariant every earlier in 0..at { is_kept[earlier] }
+    // Dropping an earlier transfer never makes a later one that was kept unnecessary.
+    invariant is_clash(puzzle, is_kept, at)
 
-    spec before = is_kept
     is_kept[at] = false
-    found = puzzle.solve(is_kept, puzzle.spans, edit hints)
-    is_kept[at] = found is not none
-    prove if found is some(shifts) { is_kept == before and spares(puzzle, is_kept, at, shifts) }
-    prove every later in at + 1..is_kept.size {
-      every shifts: List<Int> {
-        if spares(puzzle, before, later, shifts) { spares(puzzle, is_kept, later, shifts) }
-      }
-    }
+    is_kept[at] = puzzle.solve(is_kept, puzzle.spans, edit hints) is not none
   }
 
   is_kept

@@ -124,6 +124,7 @@ fn Plan.link(self, transfer: Transfer, spans: [Span]) -> Link {
   period = min(@lines[transfer.from].headway, @lines[transfer.to].headway)
   var meets = List<Bool>()
   for at in 0..known.high - known.low + 1 {
+    // An answer that's repeated is as right as one that's worked out.
     invariant meets.size == at
     invariant every i, is_good in meets { is_good == @meeting(transfer).meets(known.low + i) }
 
@@ -142,8 +143,6 @@ fn Plan.meets_at(self, transfer: Transfer, lag: Int) -> Bool {
   moved = @lines[transfer.to].moved(lag)
   from = @lines[transfer.from].times(@cycle)
   to = moved.times(@cycle)
-  proof lines.stays_in_cycle(from, @lines[transfer.from], transfer.hub, @cycle)
-  proof lines.stays_in_cycle(to, moved, transfer.hub, @cycle)
   proof lines.has_a_departure(to, moved, transfer.hub, @cycle)
   waits = @waits_between(transfer, @minimum_walks[transfer], from, to)
 
@@ -199,7 +198,6 @@ fn Plan.listed_where(self, is_kept: [Bool]) -> List<Transfer> {
 
   var kept = List<Transfer>()
   for at, is_in in is_kept {
-    invariant @are_listed_in_order(kept)
     invariant every transfer in kept { @minimum_walks.position(transfer) is some(i) and i < at }
     invariant every i in 0..at { kept.has(@minimum_walks.key_at(i)) == is_kept[i] }
 

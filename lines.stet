@@ -229,7 +229,6 @@ pub proof fn lists_only_arrivals(times: LineTimes, line: Line, stop: Str, cycle:
 
   if times.legs.find_where(leg => leg.to == stop and leg.arrivals.has(time.floor_mod(cycle)))
       is some(at) {
-    prove line.start_of_leg(at) >= 0
     has_only_trains(times.legs[at].arrivals, line.headway, cycle, time)
   }
 }

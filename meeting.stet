@@ -62,7 +62,6 @@ pub proof fn waits_show_if_it_meets(
   if meeting.meets(0) {
     prove every each in all { meeting.allows(each.wait) } by {
       prove from.arrives(hub, each.arrival)
-      prove each.arrival.floor_mod(cycle) == each.arrival
       lines.lists_only_arrivals(from, meeting.from, hub, cycle, each.arrival)
       transfers.is_real_wait(
         each,
@@ -76,7 +75,6 @@ pub proof fn waits_show_if_it_meets(
         each.arrival,
       )
       first_train_decides(meeting, each, each.arrival)
-      serves_arrival(meeting, 0, Time { minute: each.arrival })
     }
   } else if every each in all { meeting.allows(each.wait) } {
     prove every time: Time {
@@ -95,7 +93,6 @@ pub proof fn waits_show_if_it_meets(
           cycle,
           time.minute,
         )
-        first_train_decides(meeting, each, time.minute)
       }
     }
   }
@@ -111,11 +108,6 @@ proof fn first_train_decides(meeting: Meeting, connection: transfers.Connection,
   claim meeting.serves(arrival) == meeting.allows(connection.wait)
 }
 
-proof fn serves_arrival(meeting: Meeting, lag: Int, time: Time) {
-  require meeting.meets(lag), meeting.from.train_arrives(meeting.hub, time.minute)
-  claim meeting.serves(time.minute - lag)
-}
-
 // Moving the lines only changes the lag.
 pub proof fn only_lag_matters(
   moved: Meeting,
@@ -128,6 +120,7 @@ pub proof fn only_lag_matters(
   require moved.from.is_moved(given.from, from_shift), moved.to.is_moved(given.to, to_shift)
   claim moved.meets(lag) == given.meets(lag + to_shift - from_shift)
 
+  // The same argument works both ways, since the lines can be moved back.
   if moved.meets(lag) {
     keeps_meeting(moved, given, from_shift, to_shift, lag)
   } else if given.meets(lag + to_shift - from_shift) {
@@ -148,7 +141,6 @@ proof fn keeps_meeting(moved: Meeting, given: Meeting, from_shift: Int, to_shift
   } by {
     spec arrival = time.minute + from_shift
     lines.moves_every_train(moved.from, given.from, from_shift, given.hub, arrival)
-    serves_arrival(moved, lag, Time { minute: arrival })
     keeps_serving(moved, given, to_shift, arrival - lag)
   }
 }

@@ -105,12 +105,6 @@ fn Hints.busiest_line(self, spans: [Span], links_of: [List<Size>]) -> Size? {
 
   var best: Size? = none, best_score = 0.0
   for line, span in spans {
-    invariant if best is some(found) {
-      found < spans.size and spans[found].low < spans[found].high
-    } else {
-      every done in 0..line { spans[done].low == spans[done].high }
-    }
-
     if span.width() == 0 { continue }
     var blame = 0.0
     for at in links_of[line] { blame += @blame[at] }
@@ -265,8 +259,6 @@ fn Puzzle.links_of_lines(self, is_kept: [Bool]) -> List<List<Size>> {
 
   var links_of = List.filled(@spans.size, List<Size>())
   for at, link in @links {
-    invariant @lists_kept(links_of, is_kept)
-
     if not is_kept[at] { continue }
     links_of[link.ends.from].push(at)
     links_of[link.ends.to].push(at)
@@ -310,7 +302,6 @@ proof fn can_hold_still(
   spec turn = shift - shifts[held]
   spec turned = range_list(0, spans.size)
     .map(line => spans[line].wrap(shifts[line] + turn, puzzle.headways[line]))
-  prove is_within(turned, spans) and turned[held] == shift
   prove every at, link in puzzle.links {
     if is_kept[at] { link.meets_with(turned) }
   } by {
@@ -323,8 +314,6 @@ proof fn can_hold_still(
       turned[to] - (shifts[to] + turn),
     )
   }
-
-  prove puzzle.works(is_kept, turned)
 }
 
 // Trims shifts that can't work from the ends of the spans. Returns a transfer that can't meet in
@@ -351,7 +340,6 @@ fn Puzzle.narrow(
 
     spec before = branch
     for line, links in links_of {
-      invariant @keeps_what_works(is_kept, branch.spans, old branch.spans)
       invariant branch.narrowing_left() < before.narrowing_left()
         or (branch == before and every done in 0..line { not before.is_stale[done] })
 

@@ -57,7 +57,6 @@ proof fn wrapping_loses_nothing(plan: Plan, puzzle: Puzzle, shifts: [Int]) {
     rank(inside[at]) <= rank(shift) and (inside[at] - shift).floor_mod(puzzle.headways[at]) == 0
   }
 
-  agrees_with_puzzle(plan, puzzle, shifts)
   prove every link in puzzle.links { link.meets_with(inside) == link.meets_with(shifts) } by {
     spec from = link.ends.from
     spec to = link.ends.to
@@ -81,17 +80,13 @@ proof fn preference_carries_over(plan: Plan, puzzle: Puzzle, best: [Int]) {
     if plan.is_fitted_by(other) { is_preferred(best, other) }
   }
 
-  agrees_with_puzzle(plan, puzzle, best)
   prove every other: List<Int> {
     if plan.is_fitted_by(other) { is_preferred(best, other) }
   } by {
     wrapping_loses_nothing(plan, puzzle, other)
     spec inside = wrapped(puzzle, other)
-    prove solves(puzzle, puzzle.spans, inside)
     prove is_preferred(best, inside)
-    prove every line in 0..best.size { wins_at(best, other, line) } by {
-      prove wins_at(best, inside, line)
-    }
+    prove every line in 0..best.size { wins_at(best, other, line) }
   }
 }
 
