@@ -4,9 +4,10 @@
 // guess inside them doesn't work, one line's span is split in two, and each half is tried in turn.
 // No shift is left out unless it can't work, so a poor guess or a poor split only costs time.
 
+part proofs/search
+
 import ./leeway { Shift, Span, is_narrower, is_within }
 import ./links { Link }
-import ./meeting
 
 // A plan as numbers. Lines and transfers are known by their positions in it.
 pub type Puzzle {
@@ -119,32 +120,6 @@ fn Hints.busiest_line(self, spans: [Span], links_of: [List<Size>]) -> Size? {
 // transfers were last looked at.
 type Branch { spans: List<Span>, is_stale: List<Bool> } where is_stale.size == spans.size
 
-// These get smaller as the search goes on, which shows that it ends.
-spec fn Branch.total_width(self) -> Int { @spans.sum(span => span.high - span.low) }
-
-spec fn Branch.narrowing_left(self) -> Int {
-  @total_width() + @is_stale.count(is_stale => is_stale)
-}
-
-spec fn Branch.search_left(self) -> Int {
-  claim result > 0
-
-  3.power(@total_width())
-}
-
-proof fn splitting_leaves_less(whole: Branch, near: Branch, far: Branch) {
-  require near.total_width() < whole.total_width(), far.total_width() < whole.total_width()
-  claim near.search_left() + far.search_left() < whole.search_left()
-
-  power_grows(near.total_width(), whole.total_width())
-  power_grows(far.total_width(), whole.total_width())
-}
-
-proof fn power_grows(small: Int, large: Int) {
-  require 0 <= small < large
-  claim 3 * 3.power(small) <= 3.power(large)
-}
-
 fn Branch.set(edit self, line: Size, span: Span) {
   proved require line < @spans.size, @spans[line].low <= span.low, span.high <= @spans[line].high
   claim @spans == (old @spans).with_item_at(line, span)
@@ -184,6 +159,8 @@ pub fn Puzzle.solve(self, is_kept: [Bool], spans: [Span], edit hints: Hints) -> 
   @search(is_kept, start, links_of, edit hints)
 }
 
+// Tries the branch, and every part of it that narrowing doesn't rule out. `solve` says what it
+// returns.
 fn Puzzle.search(
   self,
   is_kept: [Bool],
@@ -282,37 +259,6 @@ fn Puzzle.can_turn(self, is_kept: [Bool], spans: [Span]) -> Bool {
     not is_kept[at]
       or (spans[link.ends.from].width() + 1 >= @headways[link.ends.from]
         and spans[link.ends.to].width() + 1 >= @headways[link.ends.to])
-  }
-}
-
-proof fn can_hold_still(
-  puzzle: Puzzle,
-  is_kept: [Bool],
-  spans: List<Span>,
-  shifts: List<Int>,
-  held: Size,
-  shift: Shift,
-) {
-  require spans.size == puzzle.spans.size, held < spans.size, spans[held].has(shift)
-  require is_within(shifts, spans), puzzle.works(is_kept, shifts), puzzle.can_turn(is_kept, spans)
-  claim any turned: List<Int> {
-    is_within(turned, spans) and turned[held] == shift and puzzle.works(is_kept, turned)
-  }
-
-  spec turn = shift - shifts[held]
-  spec turned = range_list(0, spans.size)
-    .map(line => spans[line].wrap(shifts[line] + turn, puzzle.headways[line]))
-  prove every at, link in puzzle.links {
-    if is_kept[at] { link.meets_with(turned) }
-  } by {
-    spec from = link.ends.from
-    spec to = link.ends.to
-    meeting.repeats(
-      link.meeting,
-      shifts[to] - shifts[from],
-      turned[from] - (shifts[from] + turn),
-      turned[to] - (shifts[to] + turn),
-    )
   }
 }
 
