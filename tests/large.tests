@@ -65,3 +65,35 @@ test "a clash is found among three lines that come after forty others" {
   ring = copy transfers[1..]
   expect plan.fit() fails Clash { transfers: ring }
 }
+
+// Each line has one train in the cycle, which arrives at H and leaves again at minute 0.
+fn lines_at_one_minute(cycle: Int, names: [Str]) -> Plan {
+  var plan = Plan.new(cycle)
+  legs = [Leg { to: "H", running_time: 0 }, Leg { to: "Y", running_time: 1 }]
+  for name in names {
+    plan.add_line(Line { name, headway: cycle, first_departure: 0, origin: "X", legs })
+    plan.set_leeway(name, 1440, 1440)
+  }
+
+  plan
+}
+
+test "lines move to the ends of the largest leeway and no further, however long the cycle" {
+  var plan = lines_at_one_minute(each(10_080, Int.max_value() - 2881), ["A", "B"])
+  var too_far = copy plan
+  transfer = Transfer { hub: "H", from: "A", to: "B" }
+  plan.add_transfer_with_longest_wait(transfer, 2880, 2880)
+  expect plan.fit().shifts.values() == [-1440, 1440]
+
+  too_far.add_transfer_with_longest_wait(transfer, 2881, 2881)
+  expect too_far.fit() fails Clash { transfers: [transfer] }
+}
+
+test "later wins a tie, even between two shifts that give the same trains" {
+  var plan = lines_at_one_minute(60, ["A", "B"])
+  plan.add_transfer_with_longest_wait(Transfer { hub: "H", from: "A", to: "B" }, 30, 30)
+  expect plan.fit().shifts.values() == [0, 30]
+
+  plan.set_leeway("B", earlier: 1440, later: 29)
+  expect plan.fit().shifts.values() == [0, -30]
+}
