@@ -1,7 +1,8 @@
 # clockface
 A Stet package that builds repeating clock-face timetables. Give it lines, and the minimum walk for
 each transfer at their hubs. It returns every line's times and every transfer's waits, or else the
-pairs of lines that can't meet. All times are in whole minutes.
+pairs of lines that can't meet. It can also move the lines until they do. All times are in whole
+minutes.
 
 Add it to a program with `stet add PATH/TO/THIS/FOLDER transit/clockface`, and then:
 
@@ -46,10 +47,13 @@ demo/main.stet is a longer program, which handles a pair that can't meet and pri
 | `add_transfer(transfer, minimum_walk)` | Lists a change from one line to another, at a stop where the first arrives and the second departs. Only listed transfers are checked, so list each direction that you need. |
 | `add_transfer_with_longest_wait(transfer, minimum_walk, longest_wait)` | Lists a change whose passengers may be sent to a later train, up to a longest wait. |
 | `allow_short_transfer(transfer)` | Lets that one listed transfer be shorter than its walk. |
-| `build()` | Returns a `Timetable`, or fails with `CantMeet`, whose `pairs` has the waits of each pair at fault. |
+| `set_leeway(line, earlier, later)` | Says how many minutes earlier, and how many later, `fit` may run a line. Each is from 0 to 1440. It replaces the line's last leeway. |
+| `build()` | Returns a `Timetable`, or fails with `CantMeet`, whose `pairs` has the waits of each pair at fault. It ignores leeways. |
+| `fit()` | Moves the lines until every transfer meets. Returns a `Fit`, with `shifts` and a `timetable`, or fails with a `Clash`. |
 
-The first five fail with a `Refusal` that says what's wrong, and then change nothing. A longest wait
-can also get a `WaitRefusal`. Each transfer is listed once, by one of the two calls.
+The first six fail with a `Refusal` that says what's wrong, and then change nothing. A longest wait
+can also get a `WaitRefusal`, and a leeway a `LeewayRefusal`. Each transfer is listed once, by one of
+the two calls.
 
 A *wait* runs from an arrival to the departure that it connects with, and includes the walk. With no
 longest wait, that's the other line's next departure, and a pair *can't meet* if any of its waits is
@@ -92,6 +96,73 @@ In a timetable or a failure, `waits.longest_wait` is the figure that you gave, o
 added, changed or dropped once the transfer is listed. The listing fails with a `WaitRefusal` if the
 longest wait is less than the walk, or if the walk plus the cycle is more than the largest Int.
 
+## Fitting lines together
+Give a leeway to each line that may move, and call `fit` in place of `build`. It picks a *shift* for
+each line, which moves all of its trains at all of its stops. A negative shift is earlier, and a line
+with no leeway stays where it is. The plan itself doesn't change.
+
+```stet
+import transit/clockface { Leg, Line, Plan, Transfer }
+
+fn main() {
+  var plan = Plan.new(cycle: 60)
+  to_hub = [Leg { to: "H", running_time: 10 }]
+  from_hub = [Leg { to: "Y", running_time: 10 }]
+  plan.add_line(Line { name: "C", headway: 60, first_departure: 0, origin: "X", legs: to_hub })
+  plan.add_line(Line { name: "D", headway: 60, first_departure: 9, origin: "H", legs: from_hub })
+  plan.add_line(Line { name: "E", headway: 60, first_departure: 12, origin: "H", legs: from_hub })
+  plan.set_leeway("C", earlier: 10, later: 10)
+  plan.set_leeway("D", earlier: 0, later: 3)
+
+  // C arrives at minute 10, just after D has left.
+  to_d = Transfer { hub: "H", from: "C", to: "D" }
+  plan.add_transfer_with_longest_wait(to_d, minimum_walk: 4, longest_wait: 15)
+  fit = plan.fit()
+  for line, shift in fit.shifts { Console.print("{line} {shift}") }  // C -2, D 3, E 0
+  Console.print("{fit.timetable.lines["D"].departures_from("H")}")   // [12]
+
+  // E needs C to arrive at minute 9 or 10, which is too late for D.
+  to_e = Transfer { hub: "H", from: "C", to: "E" }
+  plan.add_transfer_with_longest_wait(to_e, minimum_walk: 2, longest_wait: 3)
+  _ = plan.fit() catch clash { Console.print("{clash}") }
+}
+```
+
+Add your most important lines first. Of all the shifts that work, you get those that move the first
+line least, with later before earlier on a tie: 0, +1, −1, +2, −2 and so on. Of those, you get the
+ones that move the second line least, and so on. So a plan that already builds doesn't move.
+
+**Fitting only makes transfers meet, so give longest waits to keep the waits short.** Without one,
+it may well move a train to leave a minute before the arrival, which meets with a wait of 59.
+
+If no shifts work, `fit` fails with a `Clash`. The one above says:
+
+    no shifts let all of these meet:
+    C to D at H
+    C to E at H
+
+Its `transfers`, in the order listed, can't all meet, though they could with any one of them left
+out. They're what's left after going from the last listed to the first, and dropping each one if the
+others that are left still can't all meet. A plan may have more clashes, so fit again after you mend
+one.
+
+### How long it takes
+Fitting never guesses or gives up, and has no time limit, so **a tangled plan may take minutes, or
+far longer.** These times are for a built program, on one core, with plans that bench/main.stet
+draws. About two in five of them clash.
+
+| Plan | Plans drawn | Median | 99 in 100 | Slowest |
+|-|-:|-:|-:|-:|
+| A hub of 8 lines and 56 transfers | 1,440 | 1 ms | 14 ms | 0.13 s |
+| 40 lines and 150 transfers, each line at 2 of 14 hubs | 14,400 | 7 ms | 50 ms | 17 s |
+| The same, with each line at 8 of the hubs | 1,440 | 9 ms | 0.36 s | 17 s |
+| 80 lines and 300 transfers, each line at 8 of 28 hubs | 144 | 19 ms | 35 s | 72 s |
+
+The slow ones have wide leeways, and many transfers that each meet at about half of all offsets. It's
+also slow to show that more lines can't take turns at a hub than there's room for. With hourly lines
+that have no dwell, 30 minutes each way and every transfer listed with no longest wait, the clash took
+0.15 s for 8 lines and a walk of 8, 33 s for 10 and a walk of 7, and 200 s for 11 and a walk of 6.
+
 ## Allowing a short transfer
 If a change really is faster than the usual figure, call `plan.allow_short_transfer(change)` before
 you build. Each arrival then connects with the very next departure, even after 0 minutes, and any
@@ -127,14 +198,26 @@ these lines in the limits of its package.stet:
   timetable, that too is proved again on a clock that never wraps.
 - Building fails exactly when some pair can't meet, and then `pairs` has just the pairs that can't,
   each with its listed walk, any longest wait and its real waits.
+- A leeway is accepted exactly when its line is in the plan and both figures are from 0 to 1440. It
+  replaces that line's leeway, and changes nothing else. No other method changes a leeway.
+- A fit has a shift for each line, in the order that they were added, within its leeway or else 0.
+  Its timetable is the one that `build` gives for the plan with its lines moved that far, so all of
+  the above holds of it. At every stop, its trains are just yours, each moved by its line's shift.
+- If any shifts within the leeways make every transfer meet, fitting succeeds, with the ones that your
+  order of lines prefers. Here "meet" is defined from your figures, on a clock that never wraps, and
+  is proved to agree with whether the moved plan builds.
+- A clash has only listed transfers, in the order listed, and no shifts within the leeways let them
+  all meet. With any one left out, some shifts let the rest meet, along with every transfer that was
+  listed before that one. That makes it the set which dropping from the last to the first leaves.
+- Fitting always comes to an end, though the proof doesn't say when.
 - The arithmetic on minutes never overflows, however large they are.
 
 The proofs take your figures as given. They say nothing of a transfer that you didn't list, and
 can't tell that a walk you listed is too low.
 
 They also assume that there's enough memory. A timetable lists every train in the cycle at every
-stop, so a huge cycle with a short headway makes `build` panic or run out of memory. No rule above
-relies on a check at run time.
+stop, so a huge cycle with a short headway makes `build` or `fit` panic or run out of memory. No rule
+above relies on a check at run time.
 
 ## What's only tested
 - That the marked call is marked, that the `nobody` and `only` lines above ban it or keep it to
@@ -144,9 +227,11 @@ relies on a check at run time.
   gives out times or waits, and for any with a `require`, which could crash its caller.
 - That a program from before longest waits still compiles, which test/importer.sh tries with one.
   A pattern that names every field of a record may need `..` at its end.
-- The text of a `CantMeet`, which has a line for each connection at fault, in every pair.
+- The text of a `CantMeet`, which has a line for each connection at fault, in every pair, and the
+  text of a `Clash`.
+- How long fitting takes. test/speed.sh gives ten seconds to each of 576 drawn hubs and regions.
 - That each train is listed exactly once in a transfer's connections, in `arrivals_at` and in
   `departures_from`, even if two share a minute. The proofs only say which minutes are there.
-- The order of lines, transfers and connections. That, the listing and the text are compared with a
-  slow model on generated plans.
+- The order of a timetable's lines, transfers and connections. That, the listing and a `CantMeet`'s
+  text are compared with a slow model on generated plans. So are shifts and clashes.
 - Which refusal you get, and its wording.
