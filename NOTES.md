@@ -1,7 +1,13 @@
 # Notes
 
 ## Open questions
-None.
+- **What should listing a hub do with a pair that's already listed with other figures?** The ticket
+  says that afterwards every pair is listed "with the figures that I gave", but rule 9 forbids adding,
+  changing or dropping a longest wait, and a lower walk would get round rule 5. So today that pair
+  keeps its own walk and longest wait, and the call adds the others. That lets you list an exception
+  first. But a pair that had no longest wait still has none, and calling again with new figures
+  changes no pair that's there. The only sign is that the pair isn't among those returned. Would you
+  rather have such a call refused?
 
 ## Rules that must always hold
 1. A line whose headway doesn't divide the cycle is refused.
@@ -23,6 +29,9 @@ None.
     the one that my order of lines prefers: the first line moves least, with later before earlier on
     a tie, then the second, and so on.
 12. The transfers in a clash really can't all meet, and could without any one of them.
+13. Once listing a hub has succeeded, no pair of the lines then at that hub is left unlisted.
+14. A transfer that listing a hub adds is built and fitted just as if I had listed it singly.
+15. A refused call changes nothing.
 
 ## Other rules
 - There's no longest cycle. README.md has the warning about memory.
@@ -38,6 +47,10 @@ None.
 - A transfer can be listed only once, and only after both of its lines have been added.
 - A listing that's wrong in several ways gets any refusal that it would get with no longest wait. Next
   comes a longest wait below the walk, and last a walk that's too long.
+- Listing a hub is refused first for a stop with no pair, and then for its figures, as a single
+  transfer would be. That names the hub's first pair, even if it's listed or there's nothing to add.
+- Listing a hub never adds a transfer from a line to itself. A line that calls there twice is in each
+  of its pairs once.
 - A failure's text has a line for each connection at fault, in the order that the transfers were
   listed and then by arrival. A short connection that the marked call allowed isn't at fault.
 - Names of lines and stops are compared exactly, so "Olten" and "olten" are different stops.
