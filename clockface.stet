@@ -8,7 +8,7 @@ pub module
 must be proved
 must only panic explicitly
 
-part fitting, proofs/fitting
+part hubs, fitting, proofs/fitting
 
 import ./cycle { divides }
 import ./leeway { max_leeway }
@@ -266,10 +266,7 @@ pub fn Plan.add_transfer_with_longest_wait(
   })
 
   @check_transfer(transfer, minimum_walk)
-  if longest_wait < minimum_walk { fail WaitRefusal.longest_wait_below_walk(transfer) }
-
-  // A wait can be almost a cycle longer than the walk, and has to fit in an Int.
-  if minimum_walk > Int.max_value() - @cycle { fail WaitRefusal.walk_too_long(transfer) }
+  @check_longest_wait(transfer, minimum_walk, longest_wait)
   @minimum_walks[transfer] = minimum_walk
   @longest_waits[transfer] = longest_wait
 }
@@ -282,6 +279,15 @@ fn Plan.check_transfer(self, transfer: Transfer, minimum_walk: Int) fails Refusa
   if not to.departs_from(transfer.hub) { fail :no_departure(transfer.to, transfer.hub) }
   if minimum_walk < 0 { fail :negative_walk(transfer) }
   if @minimum_walks.has(transfer) { fail :duplicate_transfer(transfer) }
+}
+
+// Refuses a walk and a longest wait that can't go together.
+fn Plan.check_longest_wait(self, transfer: Transfer, minimum_walk: Int, longest_wait: Int)
+    fails WaitRefusal {
+  if longest_wait < minimum_walk { fail :longest_wait_below_walk(transfer) }
+
+  // A wait can be almost a cycle longer than the walk, and has to fit in an Int.
+  if minimum_walk > Int.max_value() - @cycle { fail :walk_too_long(transfer) }
 }
 
 // Lets one listed transfer be shorter than its minimum walk, as for a change across a platform.

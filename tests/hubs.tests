@@ -1,0 +1,160 @@
+// Listing all of a hub's transfers in one call.
+
+import clockface { Leg, Line, Plan, Transfer }
+import ./examples { waits }
+
+fn at_h(from: Str, to: Str) -> Transfer { Transfer { hub: "H", from, to } }
+
+// A line from X that reaches H at `arrival`, stands for `dwell` minutes and goes on to Y.
+fn through_h(name: Str, arrival: Int, dwell: Int, headway: Int = 60) -> Line {
+  legs = [Leg { to: "H", running_time: arrival, dwell }, Leg { to: "Y", running_time: 10 }]
+  Line { name, headway, first_departure: 0, origin: "X", legs }
+}
+
+fn one_leg(name: Str, first_departure: Int, origin: Str, to: Str) -> Line {
+  Line { name, headway: 60, first_departure, origin, legs: [Leg { to, running_time: 10 }] }
+}
+
+// A ends at H at 10, B arrives at 12 and goes on at 16, C starts there at 20 and Z doesn't call.
+fn four_lines() -> Plan {
+  var plan = Plan.new(60)
+  plan.add_line(one_leg("A", 0, "X", "H"))
+  plan.add_line(through_h("B", arrival: 12, dwell: 4))
+  plan.add_line(one_leg("C", 20, "H", "Y"))
+  plan.add_line(one_leg("Z", 0, "Y", "W"))
+  plan
+}
+
+// Returns the text of a build that has to fail.
+fn faults(plan: Plan) -> Text {
+  _ = plan.build() catch e { return "{e}" }
+  panic("the plan shouldn't build")
+}
+
+// Returns what a planner is told of a listing, which has to be refused and to change nothing.
+fn refusal(plan: Plan, hub: Str, walk: Int, longest: Int?) -> Text {
+  var after = plan
+  _ = after.add_transfers_at(hub, walk, longest) catch e {
+    expect after == plan and after.minimum_walks.keys() == plan.minimum_walks.keys()
+    return "{e}"
+  }
+
+  panic("the listing should be refused")
+}
+
+test "every pair at a hub is listed, by arriving line and then by departing line" {
+  var plan = four_lines()
+  added = plan.add_transfers_at("H", minimum_walk: 4, longest_wait: 15)
+  expect added == [at_h("A", "B"), at_h("A", "C"), at_h("B", "C")]
+
+  built = plan.build().transfers
+  expect built.keys() == added
+  expect built.values()
+    == [waits(4, 15, [(10, 16, 6)]), waits(4, 15, [(10, 20, 10)]), waits(4, 15, [(12, 20, 8)])]
+}
+
+test "with no longest wait, a hub's short pair can't meet until the marked call names it" {
+  var plan = four_lines()
+  plan.add_transfers_at("H", minimum_walk: 7)
+  expect faults(plan) == "A to B at H: the arrival at minute 10 has 6 min for a walk of 7 min"
+
+  plan.allow_short_transfer(at_h("A", "B"))
+  expect plan.build().transfers.filter((_, found) => found.is_short()).keys() == [at_h("A", "B")]
+}
+
+test "listing a hub again takes in the lines that were added since" {
+  var plan = four_lines()
+  plan.add_transfers_at("H", 4, 15)
+  plan.add_line(through_h("D", arrival: 14, dwell: 4))
+  plan.set_leeway("D", 5, 5)
+  expect plan.build().transfers.size == 3
+
+  expect plan.add_transfers_at("H", 4, 15)
+    == [at_h("A", "D"), at_h("B", "D"), at_h("D", "B"), at_h("D", "C")]
+  expect plan.add_transfers_at("H", 4, 15).is_empty()
+
+  expect plan.build() fails _
+  _ = plan.build() catch e {
+    expect e.pairs == Map.of_pairs([(at_h("D", "B"), waits(4, 15, [(14, 16, 62)]))])
+  }
+
+  expect plan.fit().shifts.values() == [0, 0, 0, 0, -2]
+}
+
+test "a pair that was listed singly keeps its place" {
+  var plan = four_lines()
+  plan.add_transfer_with_longest_wait(at_h("B", "C"), 4, 15)
+  expect plan.add_transfers_at("H", 4, 15) == [at_h("A", "B"), at_h("A", "C")]
+  expect plan.build().transfers.keys() == [at_h("B", "C"), at_h("A", "B"), at_h("A", "C")]
+}
+
+test "a pair that was listed with other figures keeps them" {
+  var plan = four_lines()
+  own_longest: Int? = each(none, 30)
+  if own_longest is some(longest) {
+    plan.add_transfer_with_longest_wait(at_h("B", "C"), 5, longest)
+  } else {
+    plan.add_transfer(at_h("B", "C"), 5)
+  }
+
+  walk = each(4, 6)
+  hub_longest: Int? = each(none, 15, 45)
+  expect plan.add_transfers_at("H", walk, hub_longest) == [at_h("A", "B"), at_h("A", "C")]
+  expect plan.build().transfers.values() == [
+    waits(5, own_longest, [(12, 20, 8)]),
+    waits(walk, hub_longest, [(10, 16, 6)]),
+    waits(walk, hub_longest, [(10, 20, 10)]),
+  ]
+}
+
+test "a stop with no pair is refused, whatever the figures" {
+  plan = four_lines()
+  expect refusal(plan, "h", each(4, -1), none) == "no two lines meet at h"
+  expect refusal(plan, "X", 4, 15) == "no two lines meet at X"
+  expect refusal(plan, "W", 4, 3) == "no two lines meet at W"
+  expect plan.build().transfers.is_empty()
+}
+
+test "a line doesn't make a pair with itself" {
+  var plan = Plan.new(60)
+  plan.add_line(through_h("B", arrival: 12, dwell: 4))
+  plan.add_transfer(at_h("B", "B"), 4)
+  expect refusal(plan, "H", 4, none) == "no two lines meet at H"
+}
+
+test "figures are refused for the hub's first pair, even if there's nothing to add" {
+  var plan = four_lines()
+  listed = each(0, 1, 3)
+  for pair in [at_h("A", "B"), at_h("A", "C"), at_h("B", "C")][..listed] {
+    plan.add_transfer(pair, 4)
+  }
+
+  first = "the transfer from A to B at H"
+  most = Int.max_value()
+  expect refusal(plan, "H", -1, none) == "{first} has a negative walk"
+  expect refusal(plan, "H", -1, -2) == "{first} has a negative walk"
+  expect refusal(plan, "H", 4, 3) == "{first} has a longest wait below its walk"
+  expect refusal(plan, "H", most, 3) == "{first} has a longest wait below its walk"
+  expect refusal(plan, "H", most - 59, most) == "{first} has a walk that's too long"
+  expect plan.build().transfers.size == listed
+}
+
+test "a hub takes the least and the largest figures that a single transfer does" {
+  var plan = four_lines()
+  most = Int.max_value()
+  figures: List<(Int, Int?)> = [(0, none), (0, 0), (most, none), (most - 60, most)]
+  (walk, longest) = figures[each(0..4)]
+  expect plan.add_transfers_at("H", walk, longest).size == 3
+}
+
+test "one call lists the 56 transfers of eight lines, which then fit" {
+  var plan = Plan.new(60)
+  for at in 0..8 {
+    plan.add_line(through_h("L{at + 1}", arrival: 4 * at, dwell: 6, headway: 30))
+    plan.set_leeway("L{at + 1}", 30, 30)
+  }
+
+  added = plan.add_transfers_at("H", 4, 10)
+  expect added.size == 56 and added[0] == at_h("L1", "L2") and added[55] == at_h("L8", "L7")
+  expect plan.fit().shifts.values() == [0, -2, -6, -10, 14, 10, 6, 2]
+}
