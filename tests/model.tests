@@ -326,3 +326,77 @@ test "shifts and clashes match the model at a busy hub" {
 
   expect_fit_as_model(lines, leeways, listed, cycle)
 }
+
+// What a planner does next, in a plan whose hubs are listed as it grows.
+type Step = line(Route) | single(Change) | hub(stop: Stop, walk: Figure, longest: Figure?)
+type Figure = Int where -1 <= it <= 12
+
+fn pairs_seen(lines: [Line], hub: Str, cycle: Int) -> List<Transfer> {
+  var pairs = List<Transfer>()
+  for i, from in lines {
+    for j, to in lines {
+      if i == j or watch(from, hub, cycle).arrivals.is_empty() { continue }
+      if watch(to, hub, cycle).departures.is_empty() { continue }
+      pairs.push(Transfer { hub, from: from.name, to: to.name })
+    }
+  }
+
+  pairs
+}
+
+fn list_singly(edit plan: Plan, transfer: Transfer, walk: Int, longest: Int?) {
+  if longest is some(wait) {
+    plan.add_transfer_with_longest_wait(transfer, walk, wait)
+  } else {
+    plan.add_transfer(transfer, walk)
+  }
+}
+
+// Lists a hub a pair at a time, and returns what the planner should be told.
+fn list_hub_singly(edit plan: Plan, hub: Str, walk: Int, longest: Int?) -> Text {
+  lines = plan.lines.values()
+  pairs = pairs_seen(lines, hub, plan.cycle)
+  first = pairs.first() else return "no two lines meet at {hub}"
+
+  var unlisted = plan_of(lines, [], plan.cycle)
+  list_singly(edit unlisted, first, walk, longest) catch e { return "{e}" }
+
+  added = pairs.filter(pair => not plan.minimum_walks.has(pair))
+  for pair in added { list_singly(edit plan, pair, walk, longest) }
+  "{added}"
+}
+
+test "listing a hub matches listing each pair singly" (
+  cycle: ShortCycle,
+  routes: [Route; 2],
+  steps: [Step; 12],
+) {
+  var plan = plan_of([routes[0].line("1", cycle), routes[1].line("0", cycle)], [], cycle)
+  var singly = copy plan
+  for step in steps {
+    match step {
+      :line(route) => {
+        line = route.line("{plan.lines.size}", cycle)
+        plan.add_line(line)
+        singly.add_line(line)
+      }
+      :single(change) => {
+        transfer = Transfer { hub: change.hub.name, from: "{change.from}", to: "{change.to}" }
+        change.list(edit plan, transfer) catch _ { continue }  // The first test checks refusals.
+        change.list(edit singly, transfer)
+        if change.is_allowed_short {
+          plan.allow_short_transfer(transfer)
+          singly.allow_short_transfer(transfer)
+        }
+      }
+      :hub(stop, walk, longest) => {
+        wait = longest.map(minutes => Int(minutes))
+        told = ("{plan.add_transfers_at(stop.name, walk, wait)}") catch e { "{e}" }
+        expect told == list_hub_singly(edit singly, stop.name, walk, wait)
+      }
+    }
+
+    // Building and fitting read nothing but the plan, whose `==` ignores order.
+    expect plan == singly and plan.minimum_walks.keys() == singly.minimum_walks.keys()
+  }
+}
