@@ -228,6 +228,10 @@ pub fn Plan.add_transfer(edit self, transfer: Transfer, minimum_walk: Int) fails
     other == transfer or @minimum_walks.get(other) == (old @minimum_walks).get(other)
   }
 
+  claim if succeeds {
+    @minimum_walks.keys() == (old @minimum_walks).keys() + [transfer]
+  }
+
   claim identical(self, Plan { ..old self, minimum_walks: @minimum_walks })
 
   @check_transfer(transfer, minimum_walk)
@@ -257,6 +261,10 @@ pub fn Plan.add_transfer_with_longest_wait(
     other == transfer
       or (@minimum_walks.get(other) == (old @minimum_walks).get(other)
         and @longest_waits.get(other) == (old @longest_waits).get(other))
+  }
+
+  claim if succeeds {
+    @minimum_walks.keys() == (old @minimum_walks).keys() + [transfer]
   }
 
   claim identical(self, Plan {
