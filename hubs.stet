@@ -76,11 +76,14 @@ pub fn Plan.add_transfers_at(
   if longest_wait is some(longest) { @check_longest_wait(first, minimum_walk, longest) }
 
   added = pairs.filter(pair => not @minimum_walks.has(pair))
+
+  // None of these can be refused, so the call never stops partway.
   prove every pair in added { @can_list(pair, minimum_walk) }
   prove every j, second in added {
     every earlier in added[..j] { earlier != second }
   }
 
+  // Once they're in, no pair is left out.
   prove every from, arriving in @lines {
     every to, departing in @lines {
       if from != to and arriving.arrives_at(hub) and departing.departs_from(hub) {
@@ -125,6 +128,8 @@ fn Plan.pairs_at(self, hub: Str) -> List<Transfer> {
 
   arriving = @lines.keys().filter(name => @lines[name].arrives_at(hub))
   departing = @lines.keys().filter(name => @lines[name].departs_from(hub))
+
+  // Both keep the order that the lines were added in.
   prove every j, second in arriving {
     every first in arriving[..j] { @is_added_before(first, second) }
   }
