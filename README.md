@@ -46,14 +46,15 @@ demo/main.stet is a longer program, which handles a pair that can't meet and pri
 | `add_line(line)` | Adds a service in one direction. Its headway has to divide the cycle. A leg's `dwell` is how long trains stand at its end, and is 0 unless you give one. |
 | `add_transfer(transfer, minimum_walk)` | Lists a change from one line to another, at a stop where the first arrives and the second departs. Only listed transfers are checked, so list each direction that you need. |
 | `add_transfer_with_longest_wait(transfer, minimum_walk, longest_wait)` | Lists a change whose passengers may be sent to a later train, up to a longest wait. |
+| `add_transfers_at(hub, minimum_walk, longest_wait)` | Lists every pair at a hub that isn't listed yet, and returns those that it added. The longest wait may be left out. |
 | `allow_short_transfer(transfer)` | Lets that one listed transfer be shorter than its walk. |
 | `set_leeway(line, earlier, later)` | Says how many minutes earlier, and how many later, `fit` may run a line. Each is from 0 to 1440. It replaces the line's last leeway. |
 | `build()` | Returns a `Timetable`, or fails with `CantMeet`, whose `pairs` has the waits of each pair at fault. It ignores leeways. |
 | `fit()` | Moves the lines until every transfer meets. Returns a `Fit`, with `shifts` and a `timetable`, or fails with a `Clash`. |
 
-The first six fail with a `Refusal` that says what's wrong, and then change nothing. A longest wait
-can also get a `WaitRefusal`, and a leeway a `LeewayRefusal`. Each transfer is listed once, by one of
-the two calls.
+The first seven fail with a `Refusal` that says what's wrong, and then change nothing. A longest wait
+can also get a `WaitRefusal`, a hub a `HubRefusal`, and a leeway a `LeewayRefusal`. Each transfer is
+listed once, by one of the three calls.
 
 A *wait* runs from an arrival to the departure that it connects with, and includes the walk. With no
 longest wait, that's the other line's next departure, and a pair *can't meet* if any of its waits is
@@ -95,6 +96,41 @@ of the cycle. The pair can't meet if any wait is more than the longest. With 17 
 In a timetable or a failure, `waits.longest_wait` is the figure that you gave, or none. It can't be
 added, changed or dropped once the transfer is listed. The listing fails with a `WaitRefusal` if the
 longest wait is less than the walk, or if the walk plus the cycle is more than the largest Int.
+
+## Listing a whole hub
+A pair that you forget to list is never checked. Where one walk and one longest wait do for a hub,
+list all of its pairs in one call.
+
+```stet
+import transit/clockface { Leg, Line, Plan }
+
+fn main() {
+  var plan = Plan.new(cycle: 60)
+  to_hub = [Leg { to: "H", running_time: 10 }]
+  through = [Leg { to: "H", running_time: 12, dwell: 4 }, Leg { to: "Y", running_time: 10 }]
+  from_hub = [Leg { to: "Y", running_time: 10 }]
+  plan.add_line(Line { name: "A", headway: 60, first_departure: 0, origin: "X", legs: to_hub })
+  plan.add_line(Line { name: "B", headway: 60, first_departure: 0, origin: "X", legs: through })
+  plan.add_transfers_at("H", minimum_walk: 4, longest_wait: 15)
+
+  // A line that's added later isn't covered until you call again.
+  plan.add_line(Line { name: "C", headway: 60, first_departure: 20, origin: "H", legs: from_hub })
+  added = plan.add_transfers_at("H", minimum_walk: 4, longest_wait: 15)
+  for transfer in added { Console.print("{transfer}") }  // A to C at H, B to C at H
+  Console.print("{plan.build().transfers.size}")         // 3
+}
+```
+
+A *pair* is a line that arrives at the hub and a different line that departs from it, so each
+direction is its own pair. They're listed by arriving line and then by departing line, both in the
+order that the lines were added. It's fine if there's nothing to add.
+
+**A pair that's already listed keeps its place and its own figures,** even if this call gives others.
+So list an exception singly first. If you listed it with no longest wait, it still has none, and
+calling again with new figures only affects new pairs.
+
+A stop with no pair fails with a `HubRefusal`, as in "no two lines meet at h". After that, the figures
+are refused just as a single transfer's would be, naming the hub's first pair.
 
 ## Fitting lines together
 Give a leeway to each line that may move, and call `fit` in place of `build`. It picks a *shift* for
@@ -181,6 +217,11 @@ these lines in the limits of its package.stet:
 - A transfer is accepted exactly when its first line arrives at the hub, its second departs from
   there, its walk isn't negative and it isn't listed yet. With a longest wait, that also has to be
   at least the walk, and the walk plus the cycle has to fit in an Int.
+- Listing a hub is accepted exactly when it has a pair and a single transfer could have those figures.
+  If it's refused, nothing changes. Otherwise no pair of the lines then at that hub is left unlisted.
+- That call adds and returns just the pairs that weren't listed, once each and in the order above,
+  after all the transfers that were. Each gets the walk, and the longest wait or none, that you gave,
+  and nothing else changes. So all that's below holds of them as of transfers listed singly.
 - At both ends of every leg, a line's trains are exactly one headway apart, including across the
   cycle's wrap. Their minutes follow from the first departure, running times and dwells.
 - No connection in a timetable is shorter than its minimum walk, unless the marked call named that
@@ -234,4 +275,6 @@ above relies on a check at run time.
   `departures_from`, even if two share a minute. The proofs only say which minutes are there.
 - The order of a timetable's lines, transfers and connections. That, the listing and a `CantMeet`'s
   text are compared with a slow model on generated plans. So are shifts and clashes.
+- That listing a hub leaves a plan equal to one whose pairs were listed singly. The two are compared
+  on generated plans.
 - Which refusal you get, and its wording.

@@ -72,7 +72,8 @@ example() {
 
 example 1 '[2, 32]\n28 to 33: 5 min\n58 to 3: 5 min\n'
 example 2 '[32, 32, 52, 12]\n[22, 7, 12, 17]\n'
-example 3 'C -2\nD 3\nE 0\n[12]\nno shifts let all of these meet:\nC to D at H\nC to E at H\n'
+example 3 'A to C at H\nB to C at H\n3\n'
+example 4 'C -2\nD 3\nE 0\n[12]\nno shifts let all of these meet:\nC to D at H\nC to E at H\n'
 
 main_with "plan.allow_short_transfer(change)"
 no_limit
