@@ -276,5 +276,5 @@ above relies on a check at run time.
 - The order of a timetable's lines, transfers and connections. That, the listing and a `CantMeet`'s
   text are compared with a slow model on generated plans. So are shifts and clashes.
 - That listing a hub leaves a plan equal to one whose pairs were listed singly. The two are compared
-  on generated plans.
+  on generated plans. test/large_hub.sh lists 999,000 pairs, which takes under a second.
 - Which refusal you get, and its wording.
