@@ -212,53 +212,63 @@ these lines in the limits of its package.stet:
     only src/exceptions may use transit/clockface.Plan.allow_short_transfer
 
 ## What's proved
+The *marked call* is `allow_short_transfer`. Rules about a timetable hold for every train that
+your figures describe, in any cycle, and not just for the minutes that it lists.
+
+**Making a plan**
 - A line is accepted exactly when its headway is positive and divides the cycle, it has a new name
   and at least one leg, and none of its times is negative.
 - A transfer is accepted exactly when its first line arrives at the hub, its second departs from
-  there, its walk isn't negative and it isn't listed yet. With a longest wait, that also has to be
+  there, its walk isn't negative and it isn't listed yet. If it has a longest wait, that has to be
   at least the walk, and the walk plus the cycle has to fit in an Int.
-- Listing a hub is accepted exactly when it has a pair and a single transfer could have those figures.
-  If it's refused, nothing changes. Otherwise no pair of the lines then at that hub is left unlisted.
-- That call adds and returns just the pairs that weren't listed, once each and in the order above,
-  after all the transfers that were. Each gets the walk, and the longest wait or none, that you gave,
-  and nothing else changes. So all that's below holds of them as of transfers listed singly.
-- At both ends of every leg, a line's trains are exactly one headway apart, including across the
-  cycle's wrap. Their minutes follow from the first departure, running times and dwells.
+- Listing a hub is accepted exactly when it has a pair, and a single transfer could have those figures.
+  Afterwards, every pair of the lines then at that hub is listed.
+- That call adds and returns just the pairs that weren't listed, once each, by arriving line and then
+  by departing line. They go after the transfers that were there. Only these new pairs get the figures
+  that you gave, and every rule below holds for them too.
+- A leeway is accepted exactly when its line is in the plan and both figures are from 0 to 1440. It
+  replaces that line's leeway, and changes nothing else. No other call changes a leeway.
+- The marked call lets just the transfer that it names be short. No other call lets any be.
+- No call changes the cycle, or changes or drops a line or a listed walk. None adds, changes or drops
+  a listed transfer's longest wait.
+- A refused call changes nothing.
+
+**Building**
+- At every stop, a line's trains are exactly one headway apart, even from one cycle into the next.
+  Their minutes follow from the first departure, running times and dwells.
 - No connection in a timetable is shorter than its minimum walk, unless the marked call named that
   hub and pair. None is longer than its longest wait, even then.
-- On a listed transfer with no longest wait, no train leaves less than the minimum walk after one
-  arrives, unless the marked call named that hub and pair. That's proved of the timetable's minutes,
-  and again of the trains that your figures describe, on a clock that never wraps.
-- The marked call allows only the transfer that it names, and no other method that edits a plan
-  allows one. No such method changes the cycle, or changes or drops a line or a listed walk. None
-  adds, changes or drops a listed transfer's longest wait. A method that's added later has to prove
-  all that too.
-- Every transfer has at least one connection. Every minute at which its first line arrives has one,
-  whose wait is the time until the first train that its passengers may take. That's the very next
-  departure, or with a longest wait and no marked call, the first that they can walk to. For a
-  timetable, that too is proved again on a clock that never wraps.
-- Building fails exactly when some pair can't meet, and then `pairs` has just the pairs that can't,
-  each with its listed walk, any longest wait and its real waits.
-- A leeway is accepted exactly when its line is in the plan and both figures are from 0 to 1440. It
-  replaces that line's leeway, and changes nothing else. No other method changes a leeway.
-- A fit has a shift for each line, in the order that they were added, within its leeway or else 0.
-  Its timetable is the one that `build` gives for the plan with its lines moved that far, so all of
-  the above holds of it. At every stop, its trains are just yours, each moved by its line's shift.
-- If any shifts within the leeways make every transfer meet, fitting succeeds, with the ones that your
-  order of lines prefers. Here "meet" is defined from your figures, on a clock that never wraps, and
-  is proved to agree with whether the moved plan builds.
+- On a listed transfer with no longest wait, no train leaves while passengers are still walking to it,
+  unless the marked call named that hub and pair.
+- On every listed transfer, each minute at which the first line arrives has a connection. Its wait is
+  the real time to the very next departure. With a longest wait and no marked call, it's the time to
+  the first departure that passengers can walk to.
+- Building fails exactly when some pair can't meet. `pairs` then has just the pairs that can't, each
+  with its listed walk, any longest wait and its real waits.
+
+**Fitting**
+- A fit has a shift for each line, in the order of the lines. It's within the line's leeway, or is 0
+  if the line has none.
+- Its timetable has just your trains, each moved by its line's shift. It's the one that `build` gives
+  for lines moved that far, so it keeps every rule for building.
+- If any shifts within the leeways would let the plan build, fitting succeeds, with the ones that the
+  order of the lines prefers.
 - A clash has only listed transfers, in the order listed, and no shifts within the leeways let them
-  all meet. With any one left out, some shifts let the rest meet, along with every transfer that was
-  listed before that one. That makes it the set which dropping from the last to the first leaves.
+  all meet. They could all meet with any one left out. It's the set that's left after dropping
+  transfers from the last listed to the first, as described above.
 - Fitting always comes to an end, though the proof doesn't say when.
-- The arithmetic on minutes never overflows, however large they are.
 
-The proofs take your figures as given. They say nothing of a transfer that you didn't list, and
-can't tell that a walk you listed is too low.
+The arithmetic on minutes never overflows, however large they are. No rule above relies on a check at
+run time.
 
-They also assume that there's enough memory. A timetable lists every train in the cycle at every
-stop, so a huge cycle with a short headway makes `build` or `fit` panic or run out of memory. No rule
-above relies on a check at run time.
+**Where the proofs stop**
+- The order of the lines is their order in `plan.lines`. That this is the order in which you added
+  them is only tested. It decides which line moves least, and the order of a hub's pairs and of a
+  fit's shifts.
+- The proofs take your figures as given. They say nothing of a transfer that you didn't list, and
+  can't tell that a walk you listed is too low.
+- They assume that there's enough memory. A timetable lists every train in the cycle at every stop, so
+  a huge cycle with a short headway makes `build` or `fit` panic or run out of memory.
 
 ## What's only tested
 - That the marked call is marked, that the `nobody` and `only` lines above ban it or keep it to
