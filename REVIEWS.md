@@ -76,3 +76,79 @@ All of it was through built programs that import the package.
 - Each rule that README.md calls proved, against its claims. One said too much: nothing proves that
   the lines stay in the order that they were added. In a copy whose `add_line` put each new line first,
   all 196 claims were still proved, and 17 tests failed. The committed code keeps the order.
+
+## 2027-01-07, at 06f7890
+A second review, which looked where the one above didn't. One more bug, also about time. I found no
+wrong answer.
+
+### Bug: a plain chain of 40 lines doesn't fit in 20 minutes if its last line can't move
+**Input.** This is the chain from case 8 of the fitting ticket (c58308e), with 40 lines and 39
+transfers. Here every second line runs each quarter of an hour, M40 has no leeway, and each longest
+wait is the lowest that its pair can meet. Unlike the plan above, it's all connected and has no clash.
+
+```stet
+import transit/clockface { Leg, Line, Plan, Transfer }
+
+fn main() {
+  var plan = Plan.new(cycle: 60)
+  for n in 1..=40 {
+    headway = if n % 2 == 1 { 60 } else { 15 }
+    legs = [Leg { to: "S{n}", running_time: 20 }]
+    plan.add_line(Line { name: "M{n}", headway, first_departure: 0, origin: "S{n - 1}", legs })
+    if n < 40 { plan.set_leeway("M{n}", earlier: 30, later: 30) }
+    if n > 1 {
+      change = Transfer { hub: "S{n - 1}", from: "M{n - 1}", to: "M{n}" }
+      plan.add_transfer_with_longest_wait(change, 4, if headway == 60 { 49 } else { 4 })
+    }
+  }
+
+  Console.print("{plan.fit().shifts.values()}")
+}
+```
+
+**Right answer.** The shifts −6, +3, −3, +6 and 0, eight times over, in a few seconds at most. The
+ticket asks that of 40 lines and 150 transfers. README.md excuses a tangled plan, but in this one a
+line only meets its neighbors, and the shifts can be worked out by hand from M40 backwards. A short
+script found them in 3 ms, and the plan builds when its lines are moved that far.
+
+**What it did.** The built program had printed nothing when I **stopped it after 20 minutes**.
+
+| The same chain | Time to fit |
+|-|-:|
+| With 24 lines, of which the last can't move | 8 s |
+| With 28 | 141 s |
+| With 30 | Stopped after 520 s |
+| With the lines added from M40 to M1 | Under 1 ms |
+| With M1 fixed in place of M40, or with neither fixed | Under 1 ms |
+| With each longest wait a minute longer | 1 ms |
+
+A minute to spare doesn't always help. I also stopped this one after 520 s: a cycle of 1440, 20 lines
+that are daily and hourly by turns, 720 minutes each way for all but the last, and longest waits of 5
+for an hourly line and 1385 for a daily one. Of 12,000 drawn chains with mixed headways, 76 took over
+3 s. Their longest waits were all within 3 minutes of the lowest possible.
+
+### For the owner to decide
+1. **A program that says `must terminate` can't be released if it calls `fit`,** though README.md says
+   that fitting is proved to end. `stet release` refuses three of the package's loops, even after
+   `stet prove deps` passes. The package's own proof holds, so this may be the toolchain's doing. A
+   program that only builds is released. Should README.md warn of it?
+2. **Two plans can be `==` and fit differently,** since `==` ignores the order of the lines. With A added
+   before B, one plan gave B −2. With B first, an equal plan gave A +2. A program that only fits again
+   when its plan has changed would miss a new order. Should the order count?
+
+### What I tried
+All of it was through programs that import the package.
+- Those 12,000 chains, against a separate solver. Each that finished in 4 s had the solver's shifts, or
+  clashed where the solver found none.
+- Times for 3,000 drawn chains, trees, rings, stars, ladders and grids of 40 lines. I stopped a chain
+  and a ring after 8 s, and the rest took under half a second.
+- Times for 6,480 hubs of 8 lines, listed whole, with leeways under and over half a headway. Seven took
+  over 3 s, and the slowest 9 s.
+- Networks far over the ticket's size. A clash among 13,160 transfers took 1.3 s, and one among 57,448
+  took 24 s.
+- Small programs against four versions of the package, from before longest waits to today. They
+  compared plans, kept waits in a Set or a timetable in a constant, or had types of their own named
+  `Fit` and `Clash`. Each gave the same answer on all four. Waits with no longest wait still give the
+  same JSON as at first.
+- More ways round the ban on the marked call: a constant, a default, a closure, `swap` and `take`. The
+  compiler refused each, and a call into a private module too.
