@@ -1,7 +1,7 @@
 #!/bin/sh
 # Adds the package to a new program, and checks what only an importer can see: README.md's examples
-# run, the marked call is marked and can be banned, writing to a plan can't take its place, and an
-# older program still compiles.
+# run, the marked call is marked and can be banned, writing to a plan can't take its place, an
+# older program still compiles, and one that must terminate is released.
 set -eu
 
 package=$PWD
@@ -161,3 +161,23 @@ fn main() {
 }
 STET
 accepted "a program from before longest waits"
+
+cat > src/main.stet <<'STET'
+must terminate
+
+import transit/clockface { Leg, Line, Plan, Transfer }
+
+fn main() {
+  var plan = Plan.new(cycle: 60)
+  to_hub = [Leg { to: "H", running_time: 10 }]
+  from_hub = [Leg { to: "Y", running_time: 10 }]
+  plan.add_line(Line { name: "C", headway: 60, first_departure: 0, origin: "X", legs: to_hub })
+  plan.add_line(Line { name: "D", headway: 60, first_departure: 9, origin: "H", legs: from_hub })
+  plan.set_leeway("C", earlier: 10, later: 10)
+  plan.set_leeway("D", earlier: 10, later: 10)
+  plan.add_transfer_with_longest_wait(Transfer { hub: "H", from: "C", to: "D" }, 4, 15)
+  Console.print("{plan.fit().shifts["D"]}")
+}
+STET
+stet release > ../said 2>&1 || fail "a program that must terminate should be released"
+out/main > ../said 2>&1 && [ "$(cat ../said)" = 5 ] || fail "that release should print 5"
