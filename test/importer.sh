@@ -21,6 +21,10 @@ fail() {
   exit 1
 }
 
+# `stet add` reports on all of the package's code, whatever a program calls. An importer can't count
+# on our claims to show that a loop or a recursion ends, so each has to end plainly, without them.
+if grep -q 'may not terminate' ../said; then fail "everything in the package should plainly end"; fi
+
 # accepted WHAT
 accepted() { stet check > ../said 2>&1 || fail "$1 should be accepted"; }
 
