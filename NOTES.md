@@ -61,5 +61,6 @@
 - Shifts are counted from the first departures that I gave, however often I fit.
 - A transfer from a line to itself meets at every shift or at none.
 - A clash's text has no newline after its last transfer.
+- A program that says `must terminate` can make every call, and still be released.
 - A change may add a field to a public record, even though a pattern that names every field then
   needs `..`. Any other program that compiled before still has to.

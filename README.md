@@ -276,6 +276,7 @@ run time.
 - That there's no way round the proved calls. test/importer.sh tries to write to a plan and a
   timetable. test/interface.sh looks for any other public function that returns or changes one, or
   gives out times or waits, and for any with a `require`, which could crash its caller.
+- That a program that says `must terminate` can fit and still be released. test/importer.sh tries one.
 - That a program from before longest waits still compiles, which test/importer.sh tries with one.
   A pattern that names every field of a record may need `..` at its end.
 - The text of a `CantMeet`, which has a line for each connection at fault, in every pair, and the

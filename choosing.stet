@@ -1,6 +1,6 @@
 // Picks the answer that the planner asked for, by searching a puzzle again and again.
 
-import ./leeway { Shift, Span, is_narrower, is_preferred, is_within, rank, wins_at }
+import ./leeway { Shift, Span, is_narrower, is_preferred, is_within, max_leeway, rank, wins_at }
 import ./search { Hints, Puzzle }
 
 // Each shift is in its line's span, and they make every transfer meet.
@@ -54,9 +54,11 @@ fn move_least(
   }
 
   var best = start
-  while spans[line].better_than(best[line]) is some(better) {
-    decreases rank(best[line])
+  for worst in reverse 0..2 * max_leeway {
+    // Each pass finds a better shift, so there are passes enough to get from any shift to 0.
+    invariant rank(best[line]) <= worst
 
+    better = spans[line].better_than(best[line]) else break
     var narrowed = copy spans
     narrowed[line] = better
     hints.try_unmoved(line)

@@ -124,7 +124,6 @@ fn Branch.set(edit self, line: Size, span: Span) {
   proved require line < @spans.size, @spans[line].low <= span.low, span.high <= @spans[line].high
   claim @spans == (old @spans).with_item_at(line, span)
   claim @total_width() == (old self).total_width() - (old @spans)[line].width() + span.width()
-  claim @narrowing_left() <= (old self).narrowing_left()
 
   if span == @spans[line] { return }
   @spans[line] = span
@@ -156,20 +155,27 @@ pub fn Puzzle.solve(self, is_kept: [Bool], spans: [Span], edit hints: Hints) -> 
     }
   }
 
-  @search(is_kept, start, links_of, edit hints)
+  @search(is_kept, start, start.spans.sum(span => span.high - span.low), links_of, edit hints)
 }
 
 // Tries the branch, and every part of it that narrowing doesn't rule out. `solve` says what it
-// returns.
+// returns. The branch's spans are at most `width` wide in all.
+//
+// No Int could count a whole search's steps, and an importer has to see that it ends. So each call
+// takes a batch of steps, and makes a call for each narrower branch that's left. A batch is enough
+// to decide every line, which keeps the calls shallow.
 fn Puzzle.search(
   self,
   is_kept: [Bool],
   start: Branch,
+  width: Int,
   links_of: [List<Size>],
   edit hints: Hints,
 ) -> List<Shift>? {
+  require 0 <= width < Int.max_value()
+  decreases width
   proved require is_kept.size == @links.size, is_narrower(start.spans, @spans), hints.are_for(self)
-  proved require @lists_kept(links_of, is_kept)
+  proved require @lists_kept(links_of, is_kept), start.total_width() <= width
   claim hints.are_for(self)
   claim if result is some(shifts) { is_within(shifts, start.spans) and @works(is_kept, shifts) }
   claim every shifts: List<Int> {
@@ -177,20 +183,23 @@ fn Puzzle.search(
   }
 
   var pending: List<Branch> = [start]
-  while pending.pop() is some(next) {
+  for step in 0..width + 1 {
     invariant hints.are_for(self)
     invariant every branch in pending { is_narrower(branch.spans, start.spans) }
+    invariant if step == 0 {
+      pending == [start]
+    } else {
+      every branch in pending { branch.total_width() < width }
+    }
+
     invariant every shifts: List<Int> {
       if is_within(shifts, start.spans) and @works(is_kept, shifts) {
         any branch in pending { is_within(shifts, branch.spans) }
       }
     }
 
-    decreases pending.sum(branch => branch.search_left())
-
-    spec whole = next
-    var branch = next
-    if @narrow(edit branch, links_of, proof_only(is_kept)) is some(link) {
+    var branch = pending.pop() else return none
+    if @narrow(edit branch, width, links_of, proof_only(is_kept)) is some(link) {
       hints.note_dead_end(link)
       continue
     }
@@ -203,9 +212,20 @@ fn Puzzle.search(
 
     line = hints.busiest_line(branch.spans, links_of) else continue
     (near, far) = branch.split(line, guess[line])
-    proof splitting_leaves_less(whole, near, far)
     pending.push(far)
     pending.push(near)
+  }
+
+  for at, branch in reverse pending {
+    invariant hints.are_for(self)
+    invariant every shifts: List<Int> {
+      if is_within(shifts, start.spans) and @works(is_kept, shifts) {
+        any left in pending[..at] { is_within(shifts, left.spans) }
+      }
+    }
+
+    // allow(deep-input): each level takes a whole batch of steps, and splits a span at least once.
+    if @search(is_kept, branch, width - 1, links_of, edit hints) is some(shifts) { return shifts }
   }
 
   none
@@ -263,10 +283,11 @@ fn Puzzle.can_turn(self, is_kept: [Bool], spans: [Span]) -> Bool {
 }
 
 // Trims shifts that can't work from the ends of the spans. Returns a transfer that can't meet in
-// them, if it comes to one.
+// them, if it comes to one. The spans are at most `width` wide in all.
 fn Puzzle.narrow(
   self,
   edit branch: Branch,
+  width: Int,
   links_of: [List<Size>],
   is_kept: ProofOnly<List<Bool>>,
 ) -> Size? {
@@ -280,20 +301,18 @@ fn Puzzle.narrow(
     }
   }
 
-  while branch.is_stale.has(true) {
+  // A pass only leaves a line stale if it has trimmed a shift.
+  for _ in 0..=width {
     invariant @keeps_what_works(is_kept, branch.spans, old branch.spans)
-    decreases branch.narrowing_left()
+    invariant branch.total_width() <= (old branch).total_width()
 
-    spec before = branch
+    if not branch.is_stale.has(true) { break }
     for line, links in links_of {
-      invariant branch.narrowing_left() < before.narrowing_left()
-        or (branch == before and every done in 0..line { not before.is_stale[done] })
-
       if not branch.is_stale[line] { continue }
       branch.is_stale[line] = false
       for at in links {
         invariant @keeps_what_works(is_kept, branch.spans, old branch.spans)
-        invariant branch.narrowing_left() < before.narrowing_left()
+        invariant branch.total_width() <= (old branch).total_width()
 
         if not branch.narrow_by(@links[at]) { return at }
       }
@@ -312,7 +331,7 @@ spec fn Puzzle.keeps_what_works(self, is_kept: [Bool], spans: [Span], before: [S
 // Returns false if the transfer can't meet in these spans.
 fn Branch.narrow_by(edit self, link: Link) -> Bool {
   proved require knows_lags(link, @spans)
-  claim is_narrower(@spans, old @spans) and @narrowing_left() <= (old self).narrowing_left()
+  claim is_narrower(@spans, old @spans) and @total_width() <= (old self).total_width()
   claim every shifts: List<Int> {
     if is_within(shifts, old @spans) and link.meets_with(shifts) {
       result and is_within(shifts, @spans)

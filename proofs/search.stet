@@ -36,28 +36,5 @@ proof fn can_hold_still(
   }
 }
 
-// These get smaller as the search goes on, which shows that it ends.
+// This gets smaller as the search goes deeper, which shows that it ends.
 spec fn Branch.total_width(self) -> Int { @spans.sum(span => span.high - span.low) }
-
-spec fn Branch.narrowing_left(self) -> Int {
-  @total_width() + @is_stale.count(is_stale => is_stale)
-}
-
-spec fn Branch.search_left(self) -> Int {
-  claim result > 0
-
-  3.power(@total_width())
-}
-
-proof fn splitting_leaves_less(whole: Branch, near: Branch, far: Branch) {
-  require near.total_width() < whole.total_width(), far.total_width() < whole.total_width()
-  claim near.search_left() + far.search_left() < whole.search_left()
-
-  power_grows(near.total_width(), whole.total_width())
-  power_grows(far.total_width(), whole.total_width())
-}
-
-proof fn power_grows(small: Int, large: Int) {
-  require 0 <= small < large
-  claim 3 * 3.power(small) <= 3.power(large)
-}
