@@ -1,6 +1,6 @@
 // Giving lines a leeway, and fitting them together.
 
-import clockface { Clash, Fit, Leeway, Plan }
+import clockface { Clash, Fit, Leeway, Leg, Line, Plan, Transfer }
 import ./examples { a_to_b, c_to_d, c_to_e, five_lines, plan_with, waits }
 
 test "a leeway replaces the line's last one, and leaves other lines alone" {
@@ -132,3 +132,20 @@ test "a clash is what's left after dropping transfers from the last to the first
 }
 
 test "a plan with no lines fits" { expect Plan.new(60).fit().shifts.is_empty() }
+
+test "of two clashes that share no line, it's the one whose last transfer was listed first" {
+  var plan = five_lines()
+  to_hub = [Leg { to: "K", running_time: 10 }]
+  from_hub = [Leg { to: "Z", running_time: 10 }]
+  plan.add_line(Line { name: "P", headway: 60, first_departure: 0, origin: "W", legs: to_hub })
+  plan.add_line(Line { name: "Q", headway: 60, first_departure: 9, origin: "K", legs: from_hub })
+  plan.set_leeway("C", 10, 10)
+  plan.add_transfer_with_longest_wait(c_to_e, 2, 5)
+
+  p_to_q = Transfer { hub: "K", from: "P", to: "Q" }
+  var between = copy plan
+  for transfer in [c_to_d, p_to_q] { plan.add_transfer_with_longest_wait(transfer, 4, 15) }
+  for transfer in [p_to_q, c_to_d] { between.add_transfer_with_longest_wait(transfer, 4, 15) }
+  expect clash(plan).transfers == [c_to_e, c_to_d]
+  expect clash(between).transfers == [p_to_q]
+}
