@@ -1,7 +1,7 @@
 // Fits plans that once took minutes, and exits with 1 unless each gets its answer in ten seconds.
 
 import clockface { Leg, Line, Plan, Transfer }
-import ./timing { Answer, answer_within }
+import ./timing { Answer, answer_within, judge }
 
 // Adds hourly lines that all pass through a hub at once, and returns the transfers between them.
 fn add_hub(edit plan: Plan, hub: Str, lines: Int, walk: Int) -> ignorable List<Transfer> {
@@ -61,15 +61,7 @@ fn main() -> u8 {
   var status: u8 = 0
   for case in separate_hubs() {
     start = Clock.monotonic()
-    found = answer_within(10s, case.plan)
-    verdict = if found is none {
-      "too slow"
-    } else if found == case.expected {
-      "ok"
-    } else {
-      "wrong"
-    }
-
+    verdict = judge(answer_within(10s, case.plan), case.expected)
     Console.print("{case.name}: {verdict}, in {(Clock.monotonic() - start).ms()} ms")
     if verdict != "ok" { status = 1 }
   }

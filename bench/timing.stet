@@ -15,3 +15,7 @@ pub fn answer(plan: Plan) -> Answer {
 pub fn answer_within(time: Duration, plan: Plan) -> Answer? {
   tasks.limit_waits(time, () => cores.compute(() => answer(plan)))
 }
+
+pub fn judge(found: Answer?, expected: Answer) -> Str {
+  if found is none { "too slow" } else if found == expected { "ok" } else { "wrong" }
+}
