@@ -78,18 +78,27 @@ fn solve_all(puzzle: Puzzle, spans: [Span], edit hints: Hints) -> List<Shift>? {
   puzzle.solve(List.filled(puzzle.links.size, true), spans, edit hints)
 }
 
-// Says which transfers are in the clash, for a puzzle whose transfers can't all meet. From the last
-// to the first, each is dropped if the others that are left still can't.
-pub fn clashing_links(puzzle: Puzzle, edit hints: Hints) -> List<Bool> {
-  proved require hints.are_for(puzzle)
-  proved require every shifts: List<Int> { not solves(puzzle, puzzle.spans, shifts) }
-  claim is_clash(puzzle, result, 0)
+// Says which transfers are in the clash, given that the first few can't all meet. From the last to
+// the first, each is dropped if the others that are left still can't.
+pub fn clashing_links(puzzle: Puzzle, first_few: [Bool], edit hints: Hints) -> List<Bool> {
+  proved require hints.are_for(puzzle), is_clash(puzzle, first_few, first_few.size)
+  proved require every at, is_in in first_few {
+    if is_in {
+      every before in 0..at { first_few[before] }
+    }
+  }
 
-  var is_kept = List.filled(puzzle.links.size, true)
+  claim is_clash(puzzle, result, 0)
+  claim every at, is_in in result {
+    if is_in { first_few[at] }
+  }
+
+  var is_kept = copy first_few
   for at in reverse 0..is_kept.size {
     // Dropping an earlier transfer never makes a later one that was kept unnecessary.
     invariant is_clash(puzzle, is_kept, at)
 
+    if not is_kept[at] { continue }
     is_kept[at] = false
     is_kept[at] = puzzle.solve(is_kept, puzzle.spans, edit hints) is not none
   }

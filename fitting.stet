@@ -2,11 +2,11 @@
 
 part of clockface
 
-import ./choosing { clashing_links, preferred_shifts }
+import ./groups
 import ./leeway { Shift, Span, is_preferred }
 import ./links { Ends, Link }
 import ./meeting { Meeting }
-import ./search { Hints, Puzzle, is_link_of }
+import ./search { Puzzle, is_link_of }
 
 // How many minutes later each line runs, in the order that they were added, and the timetable that
 // they then make. A negative shift is earlier.
@@ -79,12 +79,13 @@ pub fn Plan.fit(self) -> Fit fails Clash {
   claim terminates
 
   puzzle = @puzzle()
-  var hints = Hints.new(puzzle)
-  best = preferred_shifts(puzzle, edit hints) else {
-    is_kept = clashing_links(puzzle, edit hints)
-    clashing = @listed_where(is_kept)
-    proof clash_carries_over(self, puzzle, is_kept, clashing)
-    fail Clash { transfers: clashing }
+  best = match groups.answer(puzzle) {
+    :shifts(found) => found
+    :clash(is_kept) => {
+      clashing = @listed_where(is_kept)
+      proof clash_carries_over(self, puzzle, is_kept, clashing)
+      fail Clash { transfers: clashing }
+    }
   }
 
   proof preference_carries_over(self, puzzle, best)

@@ -58,6 +58,9 @@ pub fn Link.new(meeting: ProofOnly<Meeting>, ends: Ends, known: Lags, meets: [Bo
   Link { meeting, ends, known, good, good_below }
 }
 
+// Returns the same transfer, for a puzzle that has its lines at other positions.
+pub fn Link.with_ends(self, ends: Ends) -> Link { Link { ..self, ends } }
+
 // Returns the lowest and the highest of these lags at which the transfer meets, if there are any.
 pub fn Link.good_lags(self, lags: Lags) -> Lags? {
   proved require @known.covers(lags)

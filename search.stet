@@ -120,6 +120,12 @@ fn Hints.busiest_line(self, spans: [Span], links_of: [List<Size>]) -> Size? {
 // transfers were last looked at.
 type Branch { spans: List<Span>, is_stale: List<Bool> } where is_stale.size == spans.size
 
+fn Branch.new(spans: [Span]) -> Branch {
+  Branch { spans: copy spans, is_stale: List.filled(spans.size, true) }
+}
+
+fn Branch.width(self) -> Int { @spans.sum(span => span.high - span.low) }
+
 fn Branch.set(edit self, line: Size, span: Span) {
   proved require line < @spans.size, @spans[line].low <= span.low, span.high <= @spans[line].high
   claim @spans == (old @spans).with_item_at(line, span)
@@ -140,7 +146,7 @@ pub fn Puzzle.solve(self, is_kept: [Bool], spans: [Span], edit hints: Hints) -> 
   }
 
   links_of = @links_of_lines(is_kept)
-  var start = Branch { spans: copy spans, is_stale: List.filled(spans.size, true) }
+  var start = Branch.new(spans)
 
   // Holding one line still spares the search from meeting each dead end again at every minute.
   if @can_turn(is_kept, spans) and hints.busiest_line(spans, links_of) is some(line) {
@@ -155,7 +161,14 @@ pub fn Puzzle.solve(self, is_kept: [Bool], spans: [Span], edit hints: Hints) -> 
     }
   }
 
-  @search(is_kept, start, start.spans.sum(span => span.high - span.low), links_of, edit hints)
+  @search(is_kept, start, start.width(), links_of, edit hints)
+}
+
+// Whether narrowing alone shows that the transfers can't all meet.
+pub fn Puzzle.plainly_clashes(self) -> Bool {
+  is_kept = List.filled(@links.size, true)
+  var branch = Branch.new(@spans)
+  @narrow(edit branch, branch.width(), @links_of_lines(is_kept), proof_only(is_kept)) is not none
 }
 
 // Tries the branch, and every part of it that narrowing doesn't rule out. `solve` says what it

@@ -3,11 +3,13 @@
 import clockface { Leg, Line, Plan, Transfer }
 import ./timing { Answer, answer_within, judge }
 
-// Adds hourly lines that all pass through a hub at once, and returns the transfers between them.
+// Adds hourly lines that all pass through a hub at once, until it has that many. Returns the new
+// transfers between them.
 fn add_hub(edit plan: Plan, hub: Str, lines: Int, walk: Int) -> ignorable List<Transfer> {
   legs = [Leg { to: hub, running_time: 10 }, Leg { to: "Y{hub}", running_time: 10 }]
   for n in 1..=lines {
     name = "{hub}{n}"
+    if plan.lines.has(name) { continue }
     plan.add_line(Line { name, headway: 60, first_departure: 0, origin: "X{hub}", legs: copy legs })
     plan.set_leeway(name, earlier: 30, later: 30)
   }
@@ -54,6 +56,13 @@ fn separate_hubs() -> List<Case> {
   at_a = add_hub(edit plan, "A", lines: 8, walk: 8)
   add_hub(edit plan, "B", lines: 8, walk: 8)
   cases.push(Case { name: "two overfull hubs", plan, expected: :clash(at_a) })
+
+  // A hub that would take hours needn't be fitted if most of it is listed after a plain clash.
+  plan = Plan.new(60)
+  add_hub(edit plan, "A", lines: 2, walk: 5)
+  late = add_pair(edit plan, departure: 9)
+  add_hub(edit plan, "A", lines: 14, walk: 5)
+  cases.push(Case { name: "a clash amid a slow hub", plan, expected: :clash([late]) })
   cases
 }
 

@@ -1,0 +1,205 @@
+// Splits a puzzle into groups of lines that no transfers join. Each is a puzzle of its own, so the
+// work on one never sees another's lines.
+
+part proofs/groups
+
+import ./choosing { clashing_links, is_clash, preferred_shifts, solves }
+import ./leeway { Shift, is_preferred }
+import ./links { Ends }
+import ./search { Hints, Puzzle }
+
+// `lines` and `links` say where the group's own are in the whole puzzle, and keep its order.
+type Group { lines: List<Size>, links: List<Size>, puzzle: Puzzle }
+
+// For each line, there's its group and its position in that. Some groups may have no lines.
+type Groups { all: List<Group>, group_of: List<Size>, place_of: List<Size> }
+
+// A clash says which transfers are in it.
+pub type Answer = shifts(List<Shift>) | clash(List<Bool>)
+
+// Returns the shifts that the order of the lines prefers, or else the clash.
+pub fn answer(puzzle: Puzzle) -> Answer {
+  claim if result is :shifts(best) {
+    solves(puzzle, puzzle.spans, best) and every other: List<Int> {
+      if solves(puzzle, puzzle.spans, other) { is_preferred(best, other) }
+    }
+  }
+
+  claim if result is :clash(is_kept) { is_clash(puzzle, is_kept, 0) }
+
+  groups = Groups.new(puzzle)
+  var bests = List.filled(groups.all.size, List<Shift>())
+
+  // Of the groups' clashes, dropping from the last transfer to the first leaves the one that ends
+  // soonest. So once there's one, only the transfers before its `end` matter.
+  var clash: (Size, List<Bool>)? = none, end: Size = puzzle.links.size
+  order = groups.order()
+  for turn, at in order {
+    invariant bests.size == groups.all.size
+    invariant if clash is some((stuck, is_kept)) {
+      groups.all.get(stuck) is some(group) and group.clashes_at(is_kept, end)
+    } else {
+      end == puzzle.links.size
+        and every done in order[..turn] { groups.all[done].prefers(bests[done]) }
+    }
+
+    invariant every done in order[..turn] { groups.all[done].can_meet_before(end) }
+
+    group = groups.all[at]
+    matters = group.links.map(link => link < end)
+    var hints = Hints.new(group.puzzle)
+    if clash is not none {
+      if group.puzzle.solve(matters, group.puzzle.spans, edit hints) is not none { continue }
+    } else if preferred_shifts(group.puzzle, edit hints) is some(best) {
+      bests[at] = best
+      continue
+    }
+
+    is_kept = clashing_links(group.puzzle, matters, edit hints)
+    proof clash_has_a_link(group.puzzle, is_kept)
+    last = is_kept.find_last_where(is_in => is_in) else never
+    proof clash_ends_at(group, is_kept, last)
+    prove every done in order[..turn] { groups.all[done].can_meet_before(group.links[last]) } by {
+      fewer_can_meet(groups.all[done], end, group.links[last])
+    }
+
+    end = group.links[last]
+    clash = (at, is_kept)
+  }
+
+  if clash is some((stuck, is_kept)) {
+    whole = groups.all[stuck].spread(is_kept, puzzle.links.size)
+    proof clash_holds_for_whole(puzzle, groups, stuck, is_kept, end, whole)
+    return :clash(whole)
+  }
+
+  prove every at, group in groups.all { group.prefers(bests[at]) }
+  best =
+    List.filled_by(puzzle.spans.size, line => bests[groups.group_of[line]][groups.place_of[line]])
+  proof preference_holds_for_whole(puzzle, groups, bests, best)
+  :shifts(best)
+}
+
+fn Groups.new(puzzle: Puzzle) -> Groups {
+  claim result.are_of(puzzle)
+
+  group_of = label_lines(puzzle)
+  var lines = List.filled(group_of.size, List<Size>()), place_of = List<Size>()
+  for line, at in group_of {
+    invariant lines.size == group_of.size and place_of.size == line
+    invariant every done in 0..line { lines[group_of[done]].get(place_of[done]) == done }
+    invariant every label, own in lines {
+      rises(own) and every i, done in own {
+        done < line and group_of[done] == label and place_of[done] == i
+      }
+    }
+
+    place_of.push(lines[at].size)
+    lines[at].push(line)
+  }
+
+  var links = List.filled(group_of.size, List<Size>())
+  for at, link in puzzle.links {
+    invariant links.size == group_of.size
+    invariant every done in 0..at { links[group_of[puzzle.links[done].ends.from]].has(done) }
+    invariant every label, own in links {
+      rises(own) and every done in own {
+        done < at and group_of[puzzle.links[done].ends.from] == label
+      }
+    }
+
+    links[group_of[link.ends.from]].push(at)
+  }
+
+  all = List.filled_by(group_of.size, at => Group.new(puzzle, lines[at], links[at], place_of))
+  Groups { all, group_of, place_of }
+}
+
+// Gives two lines the same label just if transfers join them.
+fn label_lines(puzzle: Puzzle) -> List<Size> {
+  claim result.size == puzzle.spans.size and every label in result { label < result.size }
+  claim every link in puzzle.links { result[link.ends.from] == result[link.ends.to] }
+
+  var labels = List.filled_by(puzzle.spans.size, line => Size(line))
+  var members = labels.map(line => List.filled(1, line))
+  for at, link in puzzle.links {
+    invariant labels.size == puzzle.spans.size and members.size == labels.size
+    invariant every line, label in labels { label < labels.size and members[label].has(line) }
+    invariant every label, own in members {
+      every line in own { labels.get(line) == label }
+    }
+
+    invariant every done in puzzle.links[..at] { labels[done.ends.from] == labels[done.ends.to] }
+
+    var kept = labels[link.ends.from], lost = labels[link.ends.to]
+    if kept == lost { continue }
+    if members[kept].size < members[lost].size { swap(edit kept, edit lost) }
+    moved = replace(edit members[lost], [])
+    spec before = labels
+    for i, line in moved {
+      invariant labels.size == before.size and every other, label in labels {
+        label == if moved[..i].has(other) { kept } else { before[other] }
+      }
+
+      labels[line] = kept
+    }
+
+    members[kept].extend(moved)
+  }
+
+  labels
+}
+
+fn Group.new(whole: Puzzle, lines: [Size], links: [Size], place_of: [Size]) -> Group {
+  proved require rises(lines), rises(links), every line in lines { line < whole.spans.size }
+  proved require place_of.size == whole.spans.size,
+    every at in links {
+      whole.links.get(at) is some(link)
+        and lines.get(place_of[link.ends.from]) == link.ends.from
+        and lines.get(place_of[link.ends.to]) == link.ends.to
+    }
+
+  claim result.lines == lines and result.links == links and result.is_part_of(whole)
+
+  puzzle = Puzzle.new(
+    lines.map(line => whole.headways[line]),
+    lines.map(line => whole.spans[line]),
+    links.map(at => {
+      ends = whole.links[at].ends
+      whole.links[at].with_ends(Ends { from: place_of[ends.from], to: place_of[ends.to] })
+    }),
+  )
+
+  Group { lines, links, puzzle }
+}
+
+// Any order gives the same answer. But a clash spares the groups after it some work, so those that
+// plainly have one go first, and then the rest by their first transfers.
+fn Groups.order(self) -> List<Size> {
+  claim every at in result { at < @all.size }
+  claim every at in 0..@all.size { result.has(at) }
+
+  keys = List.filled_by(@all.size, at => {
+    (not @all[at].puzzle.plainly_clashes(), @all[at].links.first() else 0, Size(at))
+  })
+
+  keys.sorted().map(key => key.2)
+}
+
+// Turns a choice of the group's transfers into a choice of the whole puzzle's.
+fn Group.spread(self, is_kept: [Bool], size: Size) -> List<Bool> {
+  proved require is_kept.size == @links.size, rises(@links), every at in @links { at < size }
+  claim result.size == size and @is_spread(is_kept, result)
+
+  var whole = List.filled(size, false)
+  for i, at in @links {
+    invariant whole.size == size and every done in 0..i { whole[@links[done]] == is_kept[done] }
+    invariant every link, is_in in whole {
+      if is_in { @links.has(link) }
+    }
+
+    whole[at] = is_kept[i]
+  }
+
+  whole
+}
