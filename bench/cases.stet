@@ -66,9 +66,50 @@ fn separate_hubs() -> List<Case> {
   cases
 }
 
+// Each line leads to the next, and they have the cycle and `headway` for their headways by turns.
+// The last can't move, and each longest wait has just `spare` minutes more than the least possible.
+fn chain(lines: Int, cycle: Int, headway: Int, spare: Int) -> Plan {
+  var plan = Plan.new(cycle)
+  for n in 1..=lines {
+    own = if n % 2 == 1 { cycle } else { headway }
+    legs = [Leg { to: "S{n}", running_time: 20 }]
+    plan.add_line(Line { name: "M{n}", headway: own, first_departure: 0, origin: "S{n - 1}", legs })
+    if n < lines {
+      plan.set_leeway("M{n}", earlier: cycle / 2, later: cycle / 2)
+    }
+
+    if n > 1 {
+      transfer = Transfer { hub: "S{n - 1}", from: "M{n - 1}", to: "M{n}" }
+      plan.add_transfer_with_longest_wait(transfer, 4, 4 + own - headway + spare)
+    }
+  }
+
+  plan
+}
+
+fn chains() -> List<Case> {
+  var cases = List<Case>(), plan = chain(lines: 40, cycle: 60, headway: 15, spare: 0)
+  shifts = List.filled_by(40, at => [-6, 3, -3, 6, 0][at % 5])
+  cases.push(Case { name: "a chain", plan, expected: :shifts(shifts) })
+
+  plan.set_leeway("M1", earlier: 5, later: 5)
+  all = plan.minimum_walks.keys()
+  cases.push(Case { name: "a chain that clashes", plan, expected: :clash(all) })
+
+  cases.push(Case {
+    name: "a chain of daily and hourly lines",
+    plan: chain(lines: 20, cycle: 1440, headway: 60, spare: 1),
+    expected: :shifts([
+      5, 30, -5, 20, -15, 10, -25, 0, 25, -10, 15, -20, 5, 30, -5, 20, -15, 10, -25, 0,
+    ]),
+  })
+
+  cases
+}
+
 fn main() -> u8 {
   var status: u8 = 0
-  for case in separate_hubs() {
+  for case in separate_hubs() + chains() {
     start = Clock.monotonic()
     verdict = judge(answer_within(10s, case.plan), case.expected)
     Console.print("{case.name}: {verdict}, in {(Clock.monotonic() - start).ms()} ms")
