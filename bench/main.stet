@@ -3,6 +3,7 @@
 
 import clockface { Leg, Line, Plan, Transfer }
 import random
+import ./timing { report }
 
 // Each line calls at `calls` of the hubs. A transfer is between two lines that call at the same
 // one.
@@ -115,10 +116,6 @@ fn main() -> u8 {
     }
   }
 
-  times.sort()
-  Console.print("{times.size} plans, of which {clashes} clash")
-  Console.print("median: {times[times.size / 2].ms()} ms")
-  Console.print("99 in 100: {times[times.size * 99 / 100].ms()} ms")
-  Console.print("slowest: {times[times.size - 1].ms()} ms")
+  report(times, clashes)
   0
 }

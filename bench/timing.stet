@@ -1,4 +1,4 @@
-// Fits a plan under a deadline, for the programs that check how long fitting takes.
+// What's shared by the programs that check how long fitting takes.
 
 import clockface { Plan, Transfer }
 import cores
@@ -18,4 +18,13 @@ pub fn answer_within(time: Duration, plan: Plan) -> Answer? {
 
 pub fn judge(found: Answer?, expected: Answer) -> Str {
   if found is none { "too slow" } else if found == expected { "ok" } else { "wrong" }
+}
+
+// Prints the figures that README.md gives.
+pub fn report(take times: List<Duration>, clashes: Int) {
+  times.sort()
+  Console.print("{times.size} plans, of which {clashes} clash")
+  Console.print("median: {times[times.size / 2].ms()} ms")
+  Console.print("99 in 100: {times[times.size * 99 / 100].ms()} ms")
+  Console.print("slowest: {times[times.size - 1].ms()} ms")
 }
