@@ -18,6 +18,13 @@ pub fn Span.width(self) -> Int { @high - @low }
 
 pub fn Span.nearest(self, shift: Shift) -> Shift { shift.clamp(@low, @high) }
 
+// Lists the span's shifts, lowest first.
+pub fn Span.shifts(self) -> List<Shift> {
+  claim result.size == @high - @low + 1 and every at, shift in result { shift == @low + at }
+
+  List.filled_by(@width() + 1, at => Shift(@low + at))
+}
+
 // Splits the span in two. The half that has the shift comes first.
 pub fn Span.halves(self, shift: Shift) -> (Span, Span) {
   require @low < @high

@@ -1,7 +1,7 @@
 // A transfer as the search for shifts sees it. Moving both of its lines alike changes none of its
 // waits, so whether it meets only depends on its *lag*: the second line's shift less the first's.
 
-import ./leeway { Span, max_leeway }
+import ./leeway { Shift, Span, max_leeway }
 import ./meeting { Meeting }
 
 pub type Lag = Int where -2 * max_leeway <= it <= 2 * max_leeway
@@ -15,6 +15,15 @@ pub spec fn Lags.covers(self, other: Lags) -> Bool { @low <= other.low and other
 
 // A transfer's two lines, by their positions in the plan.
 pub data Ends { from: Size, to: Size }
+
+pub fn Ends.other(self, line: Size) -> Size {
+  if line == @from { @to } else { @from }
+}
+
+// Whether these are two different lines, and the transfer is from either one to the other.
+pub fn Ends.join(self, line: Size, other: Size) -> Bool {
+  line != other and ((@from == line and @to == other) or (@from == other and @to == line))
+}
 
 // Returns the lags that the transfer can have while each line stays in its span.
 pub fn Ends.lags(self, spans: [Span]) -> Lags {
@@ -73,6 +82,32 @@ pub fn Link.good_lags(self, lags: Lags) -> Lags? {
   end = @good_below[lags.high + 1 - @known.low]
   if start >= end { return none }
   Lags { low: @good[start], high: @good[end - 1] }
+}
+
+// With one of its lines at `shift`, returns the lowest shift in the span for the other line at
+// which the transfer meets, if there is one.
+pub fn Link.first_to_suit(self, line: Size, shift: Shift, span: Span) -> Shift? {
+  proved require if line == @ends.from {
+    @known.has(span.low - shift) and @known.has(span.high - shift)
+  } else {
+    @known.has(shift - span.high) and @known.has(shift - span.low)
+  }
+
+  claim if result is some(first) { span.has(first) }
+  claim every other in span.low..span.high + 1 {
+    if @suits(line, shift, other) { result is some(first) and first <= other }
+  }
+
+  if line == @ends.from {
+    shift + (try @good_lags(Lags { low: span.low - shift, high: span.high - shift })).low
+  } else {
+    shift - (try @good_lags(Lags { low: shift - span.high, high: shift - span.low })).high
+  }
+}
+
+// Whether the transfer meets with one of its lines at `shift`, and the other at `other`.
+pub spec fn Link.suits(self, line: Size, shift: Int, other: Int) -> Bool {
+  @meeting.meets(if line == @ends.from { other - shift } else { shift - other })
 }
 
 pub fn Link.meets(self, lag: Int) -> Bool {

@@ -3,8 +3,9 @@
 // Each line has a span of shifts that it may still take. The transfers narrow those spans. If a
 // guess inside them doesn't work, one line's span is split in two, and each half is tried in turn.
 // No shift is left out unless it can't work, so a poor guess or a poor split only costs time.
+// Where the transfers form trees, trees.stet makes a guess that needs no splitting.
 
-part proofs/search
+part trees, proofs/search
 
 import ./leeway { Shift, Span, is_narrower, is_within }
 import ./links { Link }
@@ -217,8 +218,14 @@ fn Puzzle.search(
       continue
     }
 
-    guess = List.filled_by(@spans.size, line => branch.spans[line].nearest(hints.guess[line]))
-    if @all_meet_at(is_kept, guess) {
+    var guess = List.filled_by(@spans.size, line => branch.spans[line].nearest(hints.guess[line]))
+    var is_found = @all_meet_at(is_kept, guess)
+    if not is_found and step == 0 and @twigs(branch.spans, links_of) is some(twigs) {
+      guess = @settle(twigs, branch.spans, guess, links_of, proof_only(is_kept)) else continue
+      is_found = @all_meet_at(is_kept, guess)
+    }
+
+    if is_found {
       hints.guess = guess
       return guess
     }
