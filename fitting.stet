@@ -123,6 +123,7 @@ fn Plan.link(self, transfer: Transfer, spans: [Span]) -> Link {
 
   // Moving either line by its headway changes nothing, so the answers repeat.
   period = min(@lines[transfer.from].headway, @lines[transfer.to].headway)
+  arriving = @lines[transfer.from].times(@cycle)
   var meets = List<Bool>()
   for at in 0..known.high - known.low + 1 {
     // An answer that's repeated is as right as one that's worked out.
@@ -130,19 +131,20 @@ fn Plan.link(self, transfer: Transfer, spans: [Span]) -> Link {
     invariant every i, is_good in meets { is_good == @meeting(transfer).meets(known.low + i) }
 
     proof meeting.repeats_after_headway(@meeting(transfer), known.low + at, period)
-    meets.push(if at < period { @meets_at(transfer, known.low + at) } else { meets[at - period] })
+    meets.push(
+      if at < period { @meets_at(transfer, arriving, known.low + at) } else { meets[at - period] }
+    )
   }
 
   Link.new(proof_only(@meeting(transfer)), ends, known, meets)
 }
 
 // Whether a transfer meets once its second line has moved by `lag`, by the rules that `build` uses.
-fn Plan.meets_at(self, transfer: Transfer, lag: Int) -> Bool {
-  proved require @minimum_walks.has(transfer)
+fn Plan.meets_at(self, transfer: Transfer, from: LineTimes, lag: Int) -> Bool {
+  proved require @minimum_walks.has(transfer), from.follows(@lines[transfer.from], @cycle)
   claim result == @meeting(transfer).meets(lag)
 
   moved = @lines[transfer.to].moved(lag)
-  from = @lines[transfer.from].times(@cycle)
   to = moved.times(@cycle)
   proof lines.has_a_departure(to, moved, transfer.hub, @cycle)
   waits = @waits_between(transfer, @minimum_walks[transfer], from, to)
