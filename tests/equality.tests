@@ -1,6 +1,7 @@
 // When two plans are equal.
 
-import clockface { Clash, Plan, Transfer }
+import clockface { Clash, Leg, Line, Plan, Timetable, Transfer }
+import random
 import ./examples { c_to_d, c_to_e, five_lines }
 
 fn plan_of(names: [Str]) -> Plan {
@@ -42,4 +43,80 @@ test "the order of the transfers counts, and listing them with their hub doesn't
   var whole = listing([])
   whole.add_transfers_at("H", 4, 15)
   expect d_first == whole
+}
+
+// What a drawn plan may do another way. Only the order of leeways and marked calls doesn't count.
+type Twist =
+  | line_order
+  | transfer_order
+  | leeway_order
+  | marked_order
+  | other_cycle
+  | other_line
+  | other_walk
+  | other_longest_wait
+  | other_leeway
+  | other_marked
+
+// Returns the items with two neighbors swapped, if that's wanted.
+fn reordered<T: Copy>(items: [T], at: Size, is_wanted: Bool) -> List<T> {
+  var list = copy items
+  if is_wanted { list.swap(at % (list.size - 1), at % (list.size - 1) + 1) }
+  list
+}
+
+// Three lines that meet at a hub. A seed gives the same plan each time, but for the twist.
+fn draw_plan(seed: Int, twist: Twist?) -> Plan {
+  var rng = random.new(seed), plan = Plan.new(if twist == :other_cycle { 24 } else { 12 })
+  at = Size(rng.below(60))
+  lines = ["A", "B", "C"].map(name => Line {
+    name,
+    headway: 12,
+    first_departure: rng.below(12) + Int(twist == :other_line),
+    origin: "X",
+    legs: [Leg { to: "H", running_time: 1, dwell: 2 }, Leg { to: "Y", running_time: 1 }],
+  })
+
+  for line in reordered(lines, at, twist == :line_order) { plan.add_line(line) }
+  reach = rng.below(7) + Int(twist == :other_leeway)
+  for line in reordered(lines, at, twist == :leeway_order) { plan.set_leeway(line.name, reach, 2) }
+
+  var pairs: List<(Text, Text)> = [("A", "B"), ("A", "C"), ("B", "A"), ("B", "C"), ("C", "A")]
+  rng.shuffle(edit pairs)
+  transfers = pairs.map(((from, to)) => Transfer { hub: "H", from, to })
+  walk = rng.below(3) + Int(twist == :other_walk)
+  longest = 3 + rng.below(8) + Int(twist == :other_longest_wait)
+  for transfer in reordered(transfers, at, twist == :transfer_order) {
+    plan.add_transfer_with_longest_wait(transfer, walk, longest)
+  }
+
+  marked = transfers[..2 + Int(twist == :other_marked)]
+  for transfer in reordered(marked, at, twist == :marked_order) {
+    plan.allow_short_transfer(transfer)
+  }
+
+  plan
+}
+
+// A timetable as text, which unlike a Map's `==` shows its order.
+fn text_of(timetable: Timetable) -> Text {
+  lines = timetable.lines.map((name, times) => "{name} {times.arrivals_at("H")}")
+  waits =
+    timetable.transfers.map((pair, found) => "{pair} {found.connections.map(each => each.wait)}")
+  "{lines} {waits}"
+}
+
+// All that building and fitting say.
+fn answers(plan: Plan) -> (Text, Text) {
+  built = text_of(plan.build()) catch cant_meet { "{cant_meet}" }
+  fit = plan.fit() catch clash { return (built, "{clash}") }
+  (built, "{fit.shifts} {text_of(fit.timetable)}")
+}
+
+test "equal plans give the same answers in the same order, and only some orders count" {
+  seed = each(0..40)
+  twist = each(Twist.all)
+  (plan, other) = (draw_plan(seed, none), draw_plan(seed, twist))
+  if plan == other { expect answers(plan) == answers(other) }
+  expect (plan == other) == (twist is :leeway_order | :marked_order)
 }
