@@ -32,7 +32,8 @@
 13. Once listing a hub has succeeded, no pair of the lines then at that hub is left unlisted.
 14. A transfer that listing a hub adds is built and fitted just as if I had listed it singly.
 15. A refused call changes nothing.
-16. Lines that no transfers join to a group don't multiply the time that it takes to fit.
+16. Equal plans give the same answers, in the same order.
+17. Lines that no transfers join to a group don't multiply the time that it takes to fit.
 
 ## Other rules
 - There's no longest cycle. README.md has the warning about memory.

@@ -56,6 +56,10 @@ The first seven fail with a `Refusal` that says what's wrong, and then change no
 can also get a `WaitRefusal`, a hub a `HubRefusal`, and a leeway a `LeewayRefusal`. Each transfer is
 listed once, by one of the three calls.
 
+Two plans are equal if they have the same figures, their lines were added in the same order, and their
+transfers were listed in the same order. So equal plans give the same answers. The order of leeways
+and of marked calls doesn't count, and nor does whether a transfer was listed with its hub.
+
 A *wait* runs from an arrival to the departure that it connects with, and includes the walk. With no
 longest wait, that's the other line's next departure, and a pair *can't meet* if any of its waits is
 shorter than its minimum walk.
@@ -288,4 +292,5 @@ run time.
   text are compared with a slow model on generated plans. So are shifts and clashes.
 - That listing a hub leaves a plan equal to one whose pairs were listed singly. The two are compared
   on generated plans. test/large_hub.sh lists 999,000 pairs, which takes under a second.
+- When two plans are equal, and that they then give the same answers in the same order.
 - Which refusal you get, and its wording.

@@ -33,6 +33,7 @@ pub type Plan {
   pub readonly longest_waits: Map<Transfer, Int>,  // Just for the transfers that have one.
   pub readonly allowed_short: Set<Transfer>,
   pub readonly leeways: Map<Text, Leeway>,  // Just for the lines that have one.
+  has_own_equality: () = (),  // Only a record with a private field may have its own `equals`.
 }
   // Only the marked call allows a short transfer.
   claim every method except [allow_short_transfer] { @allowed_short == old @allowed_short }
@@ -73,6 +74,25 @@ pub type Plan {
       and 0 <= walk <= longest
       and walk + @cycle <= Int.max_value()
   }
+
+// The order of the lines and of the transfers decides a plan's answers, so it counts here, though a
+// Map's `==` ignores it. The order of leeways and of marked calls doesn't count.
+Plan is Equal {
+  fn equals(self, other: Self) -> Bool {
+    @cycle == other.cycle
+      and are_equal_in_order(@lines, other.lines)
+      and are_equal_in_order(@minimum_walks, other.minimum_walks)
+      and @longest_waits == other.longest_waits
+      and @allowed_short == other.allowed_short
+      and @leeways == other.leeways
+  }
+}
+
+fn are_equal_in_order<K: Key, V: Equal>(map: Map<K, V>, other: Map<K, V>) -> Bool {
+  map.size == other.size and every at in 0..map.size {
+    map.key_at(at) == other.key_at(at) and map.value_at(at) == other.value_at(at)
+  }
+}
 
 // One cycle of a plan's trains. Its lines and transfers are in the order that they were added.
 pub type Timetable {

@@ -396,7 +396,7 @@ test "listing a hub matches listing each pair singly" (
       }
     }
 
-    // Building and fitting read nothing but the plan, whose `==` ignores order.
+    // Building and fitting read nothing but the plan.
     expect plan == singly and plan.minimum_walks.keys() == singly.minimum_walks.keys()
   }
 }
