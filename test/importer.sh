@@ -78,6 +78,40 @@ example 1 '[2, 32]\n28 to 33: 5 min\n58 to 3: 5 min\n'
 example 2 '[32, 32, 52, 12]\n[22, 7, 12, 17]\n'
 example 3 'A to C at H\nB to C at H\n3\n'
 example 4 'C -2\nD 3\nE 0\n[12]\nno shifts let all of these meet:\nC to D at H\nC to E at H\n'
+example 5 'time ran out\n[0, 6, -6, 12, -12, 18, -18, 24, -24]\na clash of 6 transfers\n'
+
+# That example's way of fitting gets control back within a second of its deadline, in a built program.
+sed -e '/^fn main/,$d' -e 's/Line, Plan }/Line, Plan, Transfer }/' src/main.stet > ../edited
+cat ../edited - > src/main.stet <<'STET'
+fn main() {
+  slow = hub(lines: 14, walk: 5)
+  start = Clock.monotonic()
+  said = try_to_fit(slow)
+  Console.print("{said} {Clock.monotonic() - start < 3s} {slow == hub(lines: 14, walk: 5)}")
+  Console.print(try_to_fit(hub(lines: 9, walk: 6)))
+
+  var plan = Plan.new(cycle: 60)
+  for (name, first_departure, origin, to) in [
+    ("C", 0, "X", "H"),
+    ("D", 9, "H", "Y"),
+    ("E", 12, "H", "Y"),
+    ("P", 0, "W", "K"),
+    ("Q", 9, "K", "Z"),
+  ] {
+    plan.add_line(Line { name, headway: 60, first_departure, origin, legs: [Leg { to, running_time: 10 }] })
+  }
+
+  plan.set_leeway("C", 10, 10)
+  plan.add_transfer_with_longest_wait(Transfer { hub: "H", from: "C", to: "E" }, 2, 5)
+  plan.add_transfer_with_longest_wait(Transfer { hub: "H", from: "C", to: "D" }, 4, 15)
+  plan.add_transfer_with_longest_wait(Transfer { hub: "K", from: "P", to: "Q" }, 4, 15)
+  Console.print(try_to_fit(plan))
+}
+STET
+stet build -o ../deadline > ../said 2>&1 || fail "a fit under a deadline should build"
+timeout 30 ../deadline > ../printed 2> ../said || fail "a fit under a deadline should run"
+printf 'time ran out true true\n[0, 6, -6, 12, -12, 18, -18, 24, -24]\na clash of 2 transfers\n' \
+  | diff - ../printed > ../said || fail "a fit should stop at its deadline, and only then"
 
 main_with "plan.allow_short_transfer(change)"
 no_limit
