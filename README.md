@@ -188,7 +188,7 @@ one.
 
 ### How long it takes
 Fitting never guesses or gives up, and has no time limit, so **a tangled plan may take minutes, or
-far longer.** These times are for a built program, on one core, with plans that bench/main.stet
+far longer,** unless you stop it as shown below. These times are for a built program, on one core, with plans that bench/main.stet
 draws. About two in five of them clash.
 
 | Plan | Plans drawn | Median | 99 in 100 | Slowest |
@@ -202,6 +202,48 @@ The slow ones have wide leeways, and many transfers that each meet at about half
 also slow to show that more lines can't take turns at a hub than there's room for. With hourly lines
 that have no dwell, 30 minutes each way and every transfer listed with no longest wait, the clash took
 0.15 s for 8 lines and a walk of 8, 33 s for 10 and a walk of 7, and 200 s for 11 and a walk of 6.
+
+### Stopping a slow fit
+To limit the time, run the fit as a long computation under a deadline. `cores.compute` then returns
+none when time runs out, and drops the work. A clash still fails with a `Clash`.
+
+```stet
+import cores
+import tasks
+import transit/clockface { Leg, Line, Plan }
+
+fn try_to_fit(plan: Plan) -> Text {
+  found = tasks.limit_waits(2s, () => cores.compute(() => plan.fit())) catch clash {
+    return "a clash of {clash.transfers.size} transfers"
+  }
+
+  fit = found else return "time ran out"
+  "{fit.shifts.values()}"
+}
+
+// Hourly lines that have to take turns at one hub.
+fn hub(lines: Int, walk: Int) -> Plan {
+  var plan = Plan.new(cycle: 60)
+  for n in 1..=lines {
+    legs = [Leg { to: "H", running_time: 10 }, Leg { to: "Y", running_time: 10 }]
+    plan.add_line(Line { name: "A{n}", headway: 60, first_departure: 0, origin: "X", legs })
+    plan.set_leeway("A{n}", earlier: 30, later: 30)
+  }
+
+  plan.add_transfers_at("H", minimum_walk: walk)
+  plan
+}
+
+fn main() {
+  Console.print(try_to_fit(hub(lines: 14, walk: 5)))  // time ran out
+  Console.print(try_to_fit(hub(lines: 9, walk: 6)))   // [0, 6, -6, 12, -12, 18, -18, 24, -24]
+  Console.print(try_to_fit(hub(lines: 3, walk: 21)))  // a clash of 6 transfers
+}
+```
+
+**Running out of time isn't a clash.** The plan may or may not have a fit, and it's just as it was. You
+also get none if your task is canceled, or if too many such computations are waiting. This needs a
+native program, since in JavaScript or a library for another language a computation runs to its end.
 
 ## Allowing a short transfer
 If a change really is faster than the usual figure, call `plan.allow_short_transfer(change)` before
