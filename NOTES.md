@@ -1,13 +1,8 @@
 # Notes
 
 ## Open questions
-- **What should listing a hub do with a pair that's already listed with other figures?** The ticket
-  says that afterwards every pair is listed "with the figures that I gave", but rule 9 forbids adding,
-  changing or dropping a longest wait, and a lower walk would get round rule 5. So today that pair
-  keeps its own walk and longest wait, and the call adds the others. That lets you list an exception
-  first. But a pair that had no longest wait still has none, and calling again with new figures
-  changes no pair that's there. The only sign is that the pair isn't among those returned. Would you
-  rather have such a call refused?
+- **Should order count when a `Fit`, a `Timetable` or a `CantMeet` is compared?** It does for plans.
+  The ticket doesn't name these, so two are still equal if they have the same entries in any order.
 
 ## Rules that must always hold
 1. A line whose headway doesn't divide the cycle is refused.
@@ -51,8 +46,10 @@
   comes a longest wait below the walk, and last a walk that's too long.
 - Listing a hub is refused first for a stop with no pair, and then for its figures, as a single
   transfer would be. That names the hub's first pair, even if it's listed or there's nothing to add.
-- Listing a hub never adds a transfer from a line to itself. A line that calls there twice is in each
-  of its pairs once.
+- Listing a hub never adds a transfer from a line to itself, even on a ring line. A line that calls
+  there twice is in each of its pairs once.
+- Listing a hub isn't refused because a listed pair has other figures. That pair keeps its own.
+- The marked call takes no walk of its own, so fitting may leave that transfer 0 minutes.
 - A failure's text has a line for each connection at fault, in the order that the transfers were
   listed and then by arrival. A short connection that the marked call allowed isn't at fault.
 - Names of lines and stops are compared exactly, so "Olten" and "olten" are different stops.
@@ -62,6 +59,8 @@
   transfers are listed.
 - Shifts are counted from the first departures that I gave, however often I fit.
 - A transfer from a line to itself meets at every shift or at none.
+- Any 40 lines whose transfers form a chain or a tree are fitted in a few seconds at most, with or
+  without a clash, whichever lines can't move and whatever their order.
 - A clash's text has no newline after its last transfer.
 - A program that says `must terminate` can make every call, and still be released.
 - A change may add a field to a public record, even though a pattern that names every field then

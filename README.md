@@ -188,20 +188,25 @@ one.
 
 ### How long it takes
 Fitting never guesses or gives up, and has no time limit, so **a tangled plan may take minutes, or
-far longer,** unless you stop it as shown below. These times are for a built program, on one core, with plans that bench/main.stet
-draws. About two in five of them clash.
+far longer,** unless you stop it as shown below. These times are for a built program, on one core, with
+plans that bench/main.stet and bench/trees.stet draw. About three in ten of the trees clash, and two
+in five of the others.
 
 | Plan | Plans drawn | Median | 99 in 100 | Slowest |
 |-|-:|-:|-:|-:|
-| A hub of 8 lines and 56 transfers | 1,440 | 1 ms | 14 ms | 0.13 s |
-| 40 lines and 150 transfers, each line at 2 of 14 hubs | 14,400 | 7 ms | 50 ms | 17 s |
-| The same, with each line at 8 of the hubs | 1,440 | 9 ms | 0.36 s | 17 s |
-| 80 lines and 300 transfers, each line at 8 of 28 hubs | 144 | 19 ms | 35 s | 72 s |
+| A chain or a tree of 40 lines, with a cycle of up to a week | 1,000 | 7 ms | 0.13 s | 0.22 s |
+| A hub of 8 lines and 56 transfers | 1,440 | 1 ms | 13 ms | 0.12 s |
+| 40 lines and 150 transfers, each line at 2 of 14 hubs | 14,400 | 2 ms | 21 ms | 7 s |
+| The same, with each line at 8 of the hubs | 1,440 | 4 ms | 0.26 s | 11 s |
+| 80 lines and 300 transfers, each line at 8 of 28 hubs | 144 | 10 ms | 23 s | 43 s |
 
 The slow ones have wide leeways, and many transfers that each meet at about half of all offsets. It's
 also slow to show that more lines can't take turns at a hub than there's room for. With hourly lines
 that have no dwell, 30 minutes each way and every transfer listed with no longest wait, the clash took
-0.15 s for 8 lines and a walk of 8, 33 s for 10 and a walk of 7, and 200 s for 11 and a walk of 6.
+0.06 s for 8 lines and a walk of 8, 14 s for 10 and a walk of 7, and 110 s for 11 and a walk of 6.
+
+Groups of lines that no transfers join are fitted separately, so they take about as long together as
+they do one after another. One transfer between two groups makes them one, which may be far slower.
 
 ### Stopping a slow fit
 To limit the time, run the fit as a long computation under a deadline. `cores.compute` then returns
@@ -327,7 +332,9 @@ run time.
   A pattern that names every field of a record may need `..` at its end.
 - The text of a `CantMeet`, which has a line for each connection at fault, in every pair, and the
   text of a `Clash`.
-- How long fitting takes. test/speed.sh gives ten seconds to each of 576 drawn hubs and regions.
+- How long fitting takes. test/speed.sh gives ten seconds to each of 576 drawn hubs and regions, and
+  test/trees.sh five to each of 200 chains and trees. test/groups.sh compares separate groups' time
+  together with their time apart. test/importer.sh stops a fit at its deadline.
 - That each train is listed exactly once in a transfer's connections, in `arrivals_at` and in
   `departures_from`, even if two share a minute. The proofs only say which minutes are there.
 - The order of a timetable's lines, transfers and connections. That, the listing and a `CantMeet`'s
