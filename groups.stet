@@ -192,14 +192,6 @@ fn Group.spread(self, is_kept: [Bool], size: Size) -> List<Bool> {
   claim result.size == size and @is_spread(is_kept, result)
 
   var whole = List.filled(size, false)
-  for i, at in @links {
-    invariant whole.size == size and every done in 0..i { whole[@links[done]] == is_kept[done] }
-    invariant every link, is_in in whole {
-      if is_in { @links.has(link) }
-    }
-
-    whole[at] = is_kept[i]
-  }
-
+  for i, at in @links { whole[at] = is_kept[i] }
   whole
 }

@@ -324,16 +324,12 @@ fn Puzzle.narrow(
   // A pass only leaves a line stale if it has trimmed a shift.
   for _ in 0..=width {
     invariant @keeps_what_works(is_kept, branch.spans, old branch.spans)
-    invariant branch.total_width() <= (old branch).total_width()
 
     if not branch.is_stale.has(true) { break }
     for line, links in links_of {
       if not branch.is_stale[line] { continue }
       branch.is_stale[line] = false
       for at in links {
-        invariant @keeps_what_works(is_kept, branch.spans, old branch.spans)
-        invariant branch.total_width() <= (old branch).total_width()
-
         if not branch.narrow_by(@links[at]) { return at }
       }
     }

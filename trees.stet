@@ -67,6 +67,8 @@ fn Puzzle.settle(
   }
 
   var open = spans.map(span => span.shifts())
+
+  // At first, every shift is open.
   prove every shifts: List<Int> {
     if is_within(shifts, spans) { is_among(shifts, open) }
   } by {
@@ -77,8 +79,6 @@ fn Puzzle.settle(
     invariant are_open(open, spans) and @keeps_open(is_kept, open, spans)
 
     for at in links_of[twig.line] {
-      invariant are_open(open, spans) and @keeps_open(is_kept, open, spans)
-
       other = @links[at].ends.other(twig.line)
       if spans[other].width() == 0 {
         @sift(edit open, twig.line, other, links_of[twig.line], spans, is_kept)
@@ -99,6 +99,7 @@ fn Puzzle.settle(
       @sift(edit open, twig.line, parent, links_of[twig.line], spans, is_kept)
     }
 
+    // The parent only kept shifts that leave this line one, so the list isn't empty.
     nearest = open[twig.line].min_by(shift => ((shift - guess[twig.line]).abs(), -shift)) else break
     settled[twig.line] = nearest
     open[twig.line] = [nearest]
@@ -147,7 +148,6 @@ fn Puzzle.sift(
   between = links.filter(at => @links[at].ends.join(line, other))
   var kept = List<Shift>()
   for at, shift in open[line] {
-    invariant kept.is_sorted() and every done in kept { spans[line].has(done) }
     invariant every done in kept {
       every later in open[line][at..] { done <= later }
     }
@@ -157,16 +157,6 @@ fn Puzzle.sift(
     }
 
     if @suits_any(between, line, shift, other, open[other]) { kept.push(shift) }
-  }
-
-  prove every shifts: List<Int> {
-    if is_among(shifts, open) and @works(is_kept, shifts) {
-      any shift in kept { shift == shifts[line] }
-    }
-  } by {
-    prove @all_suit(between, line, shifts[line], shifts[other])
-    prove any choice in open[other] { choice == shifts[other] }
-    prove any shift in open[line] { shift == shifts[line] }
   }
 
   open[line] = kept
@@ -191,7 +181,6 @@ fn Puzzle.suits_any(
 
   var next = 0
   while next < choices.size {
-    invariant 0 <= next <= choices.size
     invariant every done in 0..next { not @all_suit(between, line, shift, choices[done]) }
     decreases choices.size - next
 

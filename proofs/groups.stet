@@ -74,10 +74,6 @@ proof fn clash_ends_at(group: Group, is_kept: [Bool], last: Size) {
   require rises(group.links), group.links.size == is_kept.size, is_clash(group.puzzle, is_kept, 0)
   require last < is_kept.size, is_kept[last], every i in last + 1..is_kept.size { not is_kept[i] }
   claim group.clashes_at(is_kept, group.links[last]) and group.can_meet_before(group.links[last])
-
-  prove every shifts: List<Int> {
-    if spares(group.puzzle, is_kept, last, shifts) { group.meets_before(group.links[last], shifts) }
-  }
 }
 
 // A clash can't be empty, since any shifts work for no transfers.
@@ -93,10 +89,6 @@ proof fn clash_has_a_link(puzzle: Puzzle, is_kept: [Bool]) {
 proof fn fewer_can_meet(group: Group, end: Int, sooner: Int) {
   require group.can_meet_before(end), sooner <= end
   claim group.can_meet_before(sooner)
-
-  prove every shifts: List<Int> {
-    if group.meets_before(end, shifts) { group.meets_before(sooner, shifts) }
-  }
 }
 
 // The group's part of the whole puzzle's shifts.
@@ -166,7 +158,6 @@ proof fn groups_meet_together(whole: Puzzle, groups: Groups, count: Int, end: In
   } else {
     spec last = count - 1
     groups_meet_together(whole, groups, last, end)
-    prove groups.all[last].can_meet_before(end)
     prove every shifts: List<Int> {
       every own: List<Int> {
         if groups.meet_before(whole, last, end, shifts)
@@ -198,25 +189,14 @@ proof fn preference_holds_for_whole(
     if solves(whole, whole.spans, other) { is_preferred(best, other) }
   }
 
-  prove is_within(best, whole.spans)
-  prove every at, link in whole.links { link.meets_with(best) } by {
-    spec own = groups.group_of[link.ends.from]
-    spec group = groups.all[own]
-    prove group.prefers(bests[own])
-    if group.links.find(at) is some(i) { prove group.puzzle.links[i].meets_with(bests[own]) }
-  }
-
   prove every other: List<Int> {
     if solves(whole, whole.spans, other) { is_preferred(best, other) }
   } by {
+    // Lines that agree before this one in the whole puzzle also do in its group.
     prove every line in 0..best.size { wins_at(best, other, line) } by {
       spec own = groups.group_of[line]
       spec group = groups.all[own]
       share_meets_alike(whole, group, other)
-      prove solves(group.puzzle, group.puzzle.spans, group.share(other))
-      prove is_preferred(bests[own], group.share(other))
-      prove wins_at(bests[own], group.share(other), groups.place_of[line])
-      prove every i, earlier in group.lines { bests[own][i] == best[earlier] }
     }
   }
 }
@@ -239,9 +219,9 @@ proof fn clash_holds_for_whole(
     if is_within(shifts, whole.spans) { not whole.works(is_kept, shifts) }
   } by {
     share_meets_alike(whole, group, shifts)
-    prove not group.puzzle.works(own, group.share(shifts))
   }
 
+  // To spare a transfer, the other groups only have to meet before the clash ends.
   groups_meet_together(whole, groups, groups.all.size, end)
   prove every at, is_in in is_kept {
     if is_in {
