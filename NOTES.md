@@ -1,9 +1,5 @@
 # Notes
 
-## Open questions
-- **Should order count when a `Fit`, a `Timetable` or a `CantMeet` is compared?** It does for plans.
-  The ticket doesn't name these, so two are still equal if they have the same entries in any order.
-
 ## Rules that must always hold
 1. A line whose headway doesn't divide the cycle is refused.
 2. A line's trains leave each stop exactly one headway apart, even from one cycle into the next.
@@ -62,6 +58,8 @@
 - Any 40 lines whose transfers form a chain or a tree are fitted in a few seconds at most, with or
   without a clash, whichever lines can't move and whatever their order.
 - A clash's text has no newline after its last transfer.
+- Order doesn't count when fits, timetables or failed builds are compared.
+- A program that says `must not panic` isn't released if it builds or fits.
 - A program that says `must terminate` can make every call, and still be released.
 - A change may add a field to a public record, even though a pattern that names every field then
   needs `..`. Any other program that compiled before still has to.
