@@ -1,6 +1,6 @@
-// When two plans are equal.
+// When two plans, or two of their answers, are equal.
 
-import clockface { Clash, Leg, Line, Plan, Timetable, Transfer }
+import clockface { CantMeet, Clash, Leg, Line, Plan, Timetable, Transfer }
 import random
 import ./examples { c_to_d, c_to_e, five_lines }
 
@@ -27,9 +27,9 @@ test "the order of the lines counts, and the order of their leeways doesn't" {
   expect c_first == free_pair(["C", "D"], ["D", "C"])
 }
 
-fn listing(transfers: [Transfer]) -> Plan {
-  var plan = plan_of(["C", "D", "E"])
-  for transfer in transfers { plan.add_transfer_with_longest_wait(transfer, 4, 15) }
+fn listing(transfers: [Transfer], longest: Int = 15, added: [Str] = ["C", "D", "E"]) -> Plan {
+  var plan = plan_of(added)
+  for transfer in transfers { plan.add_transfer_with_longest_wait(transfer, 4, longest) }
   plan
 }
 
@@ -43,6 +43,30 @@ test "the order of the transfers counts, and listing them with their hub doesn't
   var whole = listing([])
   whole.add_transfers_at("H", 4, 15)
   expect d_first == whole
+}
+
+test "order doesn't count when timetables or fits are compared" {
+  plan = listing([c_to_d, c_to_e], longest: 70)
+  reversed = listing([c_to_e, c_to_d], longest: 70, added: ["E", "D", "C"])
+  expect plan != reversed
+  expect plan.build() == reversed.build()
+  expect plan.fit() == reversed.fit()
+}
+
+fn failure(plan: Plan) -> CantMeet {
+  _ = plan.build() catch e { return e }
+  panic("the plan shouldn't build")
+}
+
+test "order doesn't count when failed builds are compared, though their texts keep it" {
+  d_first = failure(listing([c_to_d, c_to_e]))
+  e_first = failure(listing([c_to_e, c_to_d]))
+  expect d_first == e_first
+
+  to_d = "C to D at H: the arrival at minute 10 waits 59 min, over the longest wait of 15 min"
+  to_e = "C to E at H: the arrival at minute 10 waits 62 min, over the longest wait of 15 min"
+  expect "{d_first}" == "{to_d}\n{to_e}"
+  expect "{e_first}" == "{to_e}\n{to_d}"
 }
 
 // What a drawn plan may do another way. Only the order of leeways and marked calls doesn't count.

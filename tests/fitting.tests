@@ -96,6 +96,18 @@ test "with no longest wait, a train may be moved to just before the arrival" {
   expect fit.timetable.transfers[c_to_e].is_short()
 }
 
+test "a transfer that the marked call named may be fitted with no time at all" {
+  var plan = plan_with(c_to_d, walk: 4, longest: 15)
+  plan.set_leeway("D", 10, 10)
+  expect moves(plan.fit()) == [("D", 5)]
+
+  plan.allow_short_transfer(c_to_d)
+  fit = plan.fit()
+  expect moves(fit) == [("D", 1)]
+  expect fit.timetable.transfers[c_to_d] == waits(4, 15, [(10, 10, 0)])
+  expect fit.timetable.transfers[c_to_d].is_short()
+}
+
 test "some headways can't meet at any shift without a longest wait" {
   var strict = five_lines(), patient = plan_with(a_to_b, walk: 5, longest: 20)
   strict.add_transfer(a_to_b, minimum_walk: 5)
@@ -148,4 +160,44 @@ test "of two clashes that share no line, it's the one whose last transfer was li
   for transfer in [p_to_q, c_to_d] { between.add_transfer_with_longest_wait(transfer, 4, 15) }
   expect clash(plan).transfers == [c_to_e, c_to_d]
   expect clash(between).transfers == [p_to_q]
+}
+
+test "lines of separate groups keep the order that they were added in, and so do their transfers" {
+  var plan = Plan.new(60)
+  for (name, first_departure, origin, to, earlier, later) in [
+    ("C", 0, "X", "H", 10, 10),
+    ("P", 0, "X", "K", 10, 10),
+    ("D", 9, "H", "Y", 0, 3),
+    ("Q", 11, "K", "Y", 1, 1),
+  ] {
+    legs = [Leg { to, running_time: 10 }]
+    plan.add_line(Line { name, headway: 60, first_departure, origin, legs })
+    plan.set_leeway(name, earlier, later)
+  }
+
+  p_to_q = Transfer { hub: "K", from: "P", to: "Q" }
+  for transfer in [p_to_q, c_to_d] { plan.add_transfer_with_longest_wait(transfer, 4, 15) }
+  fit = plan.fit()
+  expect moves(fit) == [("C", -2), ("P", -2), ("D", 3), ("Q", 1)]
+  expect fit.timetable.transfers.keys() == [p_to_q, c_to_d]
+  expect fit.timetable.transfers.values().all(found => found == waits(4, 15, [(8, 12, 4)]))
+}
+
+test "a ring of transfers through a line that can't move is fitted, or clashes where it's too tight" {
+  var plan = Plan.new(60)
+  legs = [Leg { to: "H", running_time: 10 }, Leg { to: "Y", running_time: 10 }]
+  for name in ["F", "G", "J"] {
+    plan.add_line(Line { name, headway: 60, first_departure: 0, origin: "X", legs })
+  }
+
+  for name in ["G", "J"] { plan.set_leeway(name, 30, 30) }
+  ring = [("F", "G"), ("G", "J"), ("J", "F")].map(((from, to)) => Transfer { hub: "H", from, to })
+  for transfer in ring { plan.add_transfer_with_longest_wait(transfer, 18, 22) }
+  fit = plan.fit()
+  expect fit.shifts.values() == [0, 18, -20]
+  expect fit.timetable.transfers.values()
+    == [waits(18, 22, [(10, 28, 18)]), waits(18, 22, [(28, 50, 22)]), waits(18, 22, [(50, 10, 20)])]
+
+  plan.set_leeway("G", earlier: 30, later: 17)
+  expect clash(plan).transfers == [ring[0]]
 }

@@ -1,6 +1,6 @@
 // Listing all of a hub's transfers in one call.
 
-import clockface { Leg, Line, Plan, Transfer }
+import clockface { Clash, Leg, Line, Plan, Transfer }
 import ./examples { waits }
 
 fn at_h(from: Str, to: Str) -> Transfer { Transfer { hub: "H", from, to } }
@@ -107,6 +107,21 @@ test "a pair that was listed with other figures keeps them" {
   ]
 }
 
+test "a pair that the marked call named stays short when its hub is listed" {
+  var plan = Plan.new(60)
+  plan.add_line(one_leg("C", 0, "X", "H"))
+  plan.add_line(one_leg("D", 9, "H", "Y"))
+  plan.add_line(one_leg("E", 12, "H", "Y"))
+  plan.add_transfer_with_longest_wait(at_h("C", "E"), 4, 15)
+  plan.allow_short_transfer(at_h("C", "E"))
+  expect plan.add_transfers_at("H", 7, 60) == [at_h("C", "D")]
+
+  built = plan.build().transfers
+  expect built.keys() == [at_h("C", "E"), at_h("C", "D")]
+  expect built.values() == [waits(4, 15, [(10, 12, 2)]), waits(7, 60, [(10, 9, 59)])]
+  expect built[at_h("C", "E")].is_short()
+}
+
 test "a stop with no pair is refused, whatever the figures" {
   plan = four_lines()
   expect refusal(plan, "h", each(4, -1), none) == "no two lines meet at h"
@@ -120,6 +135,21 @@ test "a line doesn't make a pair with itself" {
   plan.add_line(through_h("B", arrival: 12, dwell: 4))
   plan.add_transfer(at_h("B", "B"), 4)
   expect refusal(plan, "H", 4, none) == "no two lines meet at H"
+}
+
+test "a ring line's change to itself is only checked once it's listed singly" {
+  var plan = Plan.new(60)
+  legs = [Leg { to: "K", running_time: 30, dwell: 2 }, Leg { to: "H", running_time: 27 }]
+  plan.add_line(Line { name: "R", headway: 60, first_departure: 0, origin: "H", legs })
+  plan.set_leeway("R", 30, 30)
+  plan.add_line(one_leg("E", 12, "H", "Y"))
+  expect plan.add_transfers_at("H", 4) == [at_h("R", "E")]
+  expect plan.build().transfers.values() == [waits(4, none, [(59, 12, 13)])]
+
+  r_to_r = at_h("R", "R")
+  plan.add_transfer(r_to_r, 4)
+  expect faults(plan) == "R to R at H: the arrival at minute 59 has 1 min for a walk of 4 min"
+  expect plan.fit() fails Clash { transfers: [r_to_r] }
 }
 
 test "figures are refused for the hub's first pair, even if there's nothing to add" {
