@@ -10,22 +10,74 @@ fn Branch.new(spans: [Span]) -> Branch {
   Branch { spans: copy spans, is_stale: List.filled(spans.size, true) }
 }
 
-fn Branch.width(self) -> Int { @spans.sum(span => span.high - span.low) }
+// How many shifts the spans can still lose, before each is down to one.
+spec fn Branch.slack(self) -> Int { @spans.sum(span => span.high - span.low) }
+
+// Each split loses at least one shift, so no part of the branch is split more often than this.
+fn Branch.most_splits(self) -> Int {
+  claim result == @slack()
+
+  @spans.sum(span => span.width())
+}
+
+spec fn is_in_any(shifts: [Int], branches: [Branch]) -> Bool {
+  any branch in branches { is_within(shifts, branch.spans) }
+}
+
+// Each of the parts is inside one of the branches.
+spec fn are_parts_of(parts: [Branch], branches: [Branch]) -> Bool {
+  every inner in parts {
+    any branch in branches {
+      is_narrower(inner.spans, branch.spans) and inner.slack() <= branch.slack()
+    }
+  }
+}
 
 fn Branch.set(edit self, line: Size, span: Span) {
   proved require line < @spans.size, @spans[line].low <= span.low, span.high <= @spans[line].high
   claim @spans == (old @spans).with_item_at(line, span)
-  claim @total_width() == (old self).total_width() - (old @spans)[line].width() + span.width()
+  claim @slack() == (old self).slack() - (old @spans)[line].width() + span.width()
 
   if span == @spans[line] { return }
   @spans[line] = span
   @is_stale[line] = true
 }
 
+// Splits the busiest line, and pushes the half that has the guess last, so that it's tried first.
+// If no line can be split, the guess was all that the branch had, and nothing is pushed.
+fn Branch.push_halves(
+  take self,
+  edit pending: List<Branch>,
+  guess: [Shift],
+  links_of: [List<Size>],
+  hints: Hints,
+) {
+  proved require is_within(guess, @spans), links_of.size == @spans.size
+  proved require every links in links_of {
+    every at in links { at < hints.blame.size }
+  }
+
+  claim every branch in pending {
+    (old pending).has(branch)
+      or (is_narrower(branch.spans, old @spans) and branch.slack() < (old self).slack())
+  }
+
+  claim every shifts: List<Int> {
+    if is_in_any(shifts, old pending) or (is_within(shifts, old @spans) and shifts != guess) {
+      is_in_any(shifts, pending)
+    }
+  }
+
+  line = hints.busiest_line(@spans, links_of) else return
+  (near, far) = @split(line, guess[line])
+  pending.push(far)
+  pending.push(near)
+}
+
 // Splits a line's span in two. The branch that has the shift comes first.
 fn Branch.split(take self, line: Size, shift: Shift) -> (Branch, Branch) {
   proved require line < @spans.size, @spans[line].low < @spans[line].high
-  claim max(result.0.total_width(), result.1.total_width()) < (old self).total_width()
+  claim max(result.0.slack(), result.1.slack()) < (old self).slack()
   claim is_narrower(result.0.spans, old @spans) and is_narrower(result.1.spans, old @spans)
   claim every shifts: List<Int> {
     if is_within(shifts, old @spans) {
@@ -41,17 +93,16 @@ fn Branch.split(take self, line: Size, shift: Shift) -> (Branch, Branch) {
 }
 
 // Trims shifts that can't work from the ends of the spans. Returns a transfer that can't meet in
-// them, if it comes to one. The spans are at most `width` wide in all.
+// them, if it comes to one.
 fn Puzzle.narrow(
   self,
   edit branch: Branch,
-  width: Int,
   links_of: [List<Size>],
   is_kept: ProofOnly<List<Bool>>,
 ) -> Size? {
   proved require is_narrower(branch.spans, @spans), @lists_kept(links_of, is_kept)
   claim is_narrower(branch.spans, old branch.spans)
-  claim branch.total_width() <= (old branch).total_width()
+  claim branch.slack() <= (old branch).slack()
   claim if result is some(at) { at < @links.size }
   claim every shifts: List<Int> {
     if is_within(shifts, old branch.spans) and @works(is_kept, shifts) {
@@ -59,8 +110,9 @@ fn Puzzle.narrow(
     }
   }
 
-  // A pass only leaves a line stale if it has trimmed a shift.
-  for _ in 0..=width {
+  // A pass only leaves a line stale if it has trimmed a shift, so there are passes enough to trim
+  // the widest spans down to one.
+  for _ in 0..=2 * max_leeway * @spans.size {
     invariant @keeps_what_works(is_kept, branch.spans, old branch.spans)
 
     if not branch.is_stale.has(true) { break }
@@ -85,7 +137,7 @@ spec fn Puzzle.keeps_what_works(self, is_kept: [Bool], spans: [Span], before: [S
 // Returns false if the transfer can't meet in these spans.
 fn Branch.narrow_by(edit self, link: Link) -> Bool {
   proved require knows_lags(link, @spans)
-  claim is_narrower(@spans, old @spans) and @total_width() <= (old self).total_width()
+  claim is_narrower(@spans, old @spans) and @slack() <= (old self).slack()
   claim every shifts: List<Int> {
     if is_within(shifts, old @spans) and link.meets_with(shifts) {
       result and is_within(shifts, @spans)

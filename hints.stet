@@ -23,6 +23,9 @@ pub fn Hints.new(puzzle: Puzzle) -> Hints {
   Hints { guess: List.filled(puzzle.spans.size, 0), blame: List.filled(puzzle.links.size, 1.0) }
 }
 
+// Has the next search start from these shifts, which worked.
+fn Hints.stay_near(edit self, shifts: [Shift]) { @guess = copy shifts }
+
 // Has the next search start with this line where the planner put it.
 pub fn Hints.try_unmoved(edit self, line: Size) {
   proved require line < @guess.size

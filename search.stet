@@ -7,7 +7,7 @@
 
 part puzzle, hints, branches, trees, proofs/search
 
-import ./leeway { Shift, Span, is_narrower, is_within }
+import ./leeway { Shift, Span, is_narrower, is_within, max_leeway }
 import ./links { Link }
 
 // Returns a shift from each span, such that every transfer that's kept meets, if there are any.
@@ -35,93 +35,166 @@ pub fn Puzzle.solve(self, is_kept: [Bool], spans: [Span], edit hints: Hints) -> 
     }
   }
 
-  @search(is_kept, start, start.width(), links_of, edit hints)
+  found = try @search(is_kept, start, start.most_splits(), links_of, edit hints)
+  hints.stay_near(found)
+  found
 }
 
 // Whether narrowing alone shows that the transfers can't all meet.
 pub fn Puzzle.plainly_clashes(self) -> Bool {
   is_kept = List.filled(@links.size, true)
   var branch = Branch.new(@spans)
-  @narrow(edit branch, branch.width(), @links_of_lines(is_kept), proof_only(is_kept)) is not none
+  @narrow(edit branch, @links_of_lines(is_kept), proof_only(is_kept)) is not none
 }
 
-// Tries the branch, and every part of it that narrowing doesn't rule out. `solve` says what it
-// returns. The branch's spans are at most `width` wide in all.
+// Tries the branch, and every part of it that isn't ruled out. `solve` says what it returns. No
+// part of the branch can be split more than `splits_left` times.
 //
 // No Int could count a whole search's steps, and an importer has to see that it ends. So each call
-// takes a batch of steps, and makes a call for each narrower branch that's left. A batch is enough
-// to decide every line, which keeps the calls shallow.
+// takes a batch of steps, and makes a call for each branch that's left. A batch is long enough to
+// follow one branch to its end, which keeps the calls shallow.
 fn Puzzle.search(
   self,
   is_kept: [Bool],
-  start: Branch,
-  width: Int,
+  take start: Branch,
+  splits_left: Int,
   links_of: [List<Size>],
   edit hints: Hints,
 ) -> List<Shift>? {
-  require 0 <= width < Int.max_value()
-  decreases width
-  proved require is_kept.size == @links.size, is_narrower(start.spans, @spans), hints.are_for(self)
-  proved require @lists_kept(links_of, is_kept), start.total_width() <= width
+  // Our proofs show that this always holds, but an importer can't use them to see that the
+  // recursion ends. It can use a plain `require`, since that's tested at run time.
+  require splits_left >= 0
+  decreases splits_left
+  proved require is_narrower(start.spans, @spans), start.slack() <= splits_left
+  proved require @lists_kept(links_of, is_kept), hints.are_for(self)
+
+  spec spans = old start.spans
   claim hints.are_for(self)
-  claim if result is some(shifts) { is_within(shifts, start.spans) and @works(is_kept, shifts) }
+  claim if result is some(shifts) { is_within(shifts, spans) and @works(is_kept, shifts) }
   claim every shifts: List<Int> {
-    if is_within(shifts, start.spans) and @works(is_kept, shifts) { result is not none }
+    if is_within(shifts, spans) and @works(is_kept, shifts) { result is not none }
   }
 
-  var pending: List<Branch> = [start]
-  for step in 0..width + 1 {
-    invariant hints.are_for(self)
-    invariant every branch in pending { is_narrower(branch.spans, start.spans) }
-    invariant if step == 0 {
-      pending == [start]
-    } else {
-      every branch in pending { branch.total_width() < width }
-    }
+  var pending = List<Branch>()
+  match @try_guess_then_trees(is_kept, edit start, links_of, edit hints) {
+    :solved(shifts) => return shifts
+    :dead_end => return none
+    :undecided(guess) => start.push_halves(edit pending, guess, links_of, hints)
+  }
 
-    invariant every shifts: List<Int> {
-      if is_within(shifts, start.spans) and @works(is_kept, shifts) {
-        any branch in pending { is_within(shifts, branch.spans) }
-      }
-    }
-
-    var branch = pending.pop() else return none
-    if @narrow(edit branch, width, links_of, proof_only(is_kept)) is some(link) {
-      hints.note_dead_end(link)
-      continue
-    }
-
-    var guess = List.filled_by(@spans.size, line => branch.spans[line].nearest(hints.guess[line]))
-    var is_found = @all_meet_at(is_kept, guess)
-    if not is_found and step == 0 and @twigs(branch.spans, links_of) is some(twigs) {
-      guess = @settle(twigs, branch.spans, guess, links_of, proof_only(is_kept)) else continue
-      is_found = @all_meet_at(is_kept, guess)
-    }
-
-    if is_found {
-      hints.guess = guess
-      return guess
-    }
-
-    line = hints.busiest_line(branch.spans, links_of) else continue
-    (near, far) = branch.split(line, guess[line])
-    pending.push(far)
-    pending.push(near)
+  if @run_batch(is_kept, edit pending, splits_left, links_of, edit hints) is some(shifts) {
+    return shifts
   }
 
   for at, branch in reverse pending {
     invariant hints.are_for(self)
     invariant every shifts: List<Int> {
-      if is_within(shifts, start.spans) and @works(is_kept, shifts) {
-        any left in pending[..at] { is_within(shifts, left.spans) }
-      }
+      if is_within(shifts, spans) and @works(is_kept, shifts) { is_in_any(shifts, pending[..at]) }
     }
 
     // allow(deep-input): each level takes a whole batch of steps, and splits a span at least once.
-    if @search(is_kept, branch, width - 1, links_of, edit hints) is some(shifts) { return shifts }
+    if @search(is_kept, branch, splits_left - 1, links_of, edit hints) is some(shifts) {
+      return shifts
+    }
   }
 
   none
+}
+
+// Takes up to that many steps. Each tries the last pending branch, and drops it or splits it.
+// Returns shifts that work, if it comes to any.
+fn Puzzle.run_batch(
+  self,
+  is_kept: [Bool],
+  edit pending: List<Branch>,
+  steps: Int,
+  links_of: [List<Size>],
+  edit hints: Hints,
+) -> List<Shift>? {
+  proved require every branch in pending { is_narrower(branch.spans, @spans) }
+  proved require @lists_kept(links_of, is_kept), hints.are_for(self)
+  claim hints.are_for(self) and are_parts_of(pending, old pending)
+  claim if result is some(shifts) { is_in_any(shifts, old pending) and @works(is_kept, shifts) }
+  claim every shifts: List<Int> {
+    if is_in_any(shifts, old pending) and @works(is_kept, shifts) {
+      result is not none or is_in_any(shifts, pending)
+    }
+  }
+
+  for _ in 0..steps {
+    invariant hints.are_for(self) and are_parts_of(pending, old pending)
+    invariant every shifts: List<Int> {
+      if is_in_any(shifts, old pending) and @works(is_kept, shifts) { is_in_any(shifts, pending) }
+    }
+
+    var branch = pending.pop() else break
+    match @try_guess(is_kept, edit branch, links_of, edit hints) {
+      :solved(shifts) => return shifts
+      :dead_end => {}
+      :undecided(guess) => branch.push_halves(edit pending, guess, links_of, hints)
+    }
+  }
+
+  none
+}
+
+// What came of trying a branch. An undecided one has a guess that didn't work.
+type Outcome = solved(List<Shift>) | dead_end | undecided(guess: List<Shift>)
+
+spec fn Puzzle.is_outcome_of(self, outcome: Outcome, is_kept: [Bool], spans: [Span]) -> Bool {
+  match outcome {
+    :solved(shifts) => is_within(shifts, spans) and @works(is_kept, shifts)
+    :dead_end => every shifts: List<Int> {
+      not (is_within(shifts, spans) and @works(is_kept, shifts))
+    }
+    :undecided(guess) => is_within(guess, spans) and not @works(is_kept, guess)
+  }
+}
+
+// Narrows the branch, and tries the shifts in it that are nearest to the hints.
+fn Puzzle.try_guess(
+  self,
+  is_kept: [Bool],
+  edit branch: Branch,
+  links_of: [List<Size>],
+  edit hints: Hints,
+) -> Outcome {
+  proved require is_narrower(branch.spans, @spans)
+  proved require @lists_kept(links_of, is_kept), hints.are_for(self)
+  claim hints.are_for(self) and branch.slack() <= (old branch).slack()
+  claim @keeps_what_works(is_kept, branch.spans, old branch.spans)
+  claim @is_outcome_of(result, is_kept, branch.spans)
+
+  if @narrow(edit branch, links_of, proof_only(is_kept)) is some(link) {
+    hints.note_dead_end(link)
+    return :dead_end
+  }
+
+  guess = List.filled_by(@spans.size, line => branch.spans[line].nearest(hints.guess[line]))
+  if @all_meet_at(is_kept, guess) { :solved(guess) } else { :undecided(guess) }
+}
+
+// If the guess doesn't work, and the transfers form trees, this settles those. Looking for trees
+// means walking the transfers again, and one split seldom breaks the last ring. So it's only done
+// before each batch, and not at each step.
+fn Puzzle.try_guess_then_trees(
+  self,
+  is_kept: [Bool],
+  edit branch: Branch,
+  links_of: [List<Size>],
+  edit hints: Hints,
+) -> Outcome {
+  proved require is_narrower(branch.spans, @spans)
+  proved require @lists_kept(links_of, is_kept), hints.are_for(self)
+  claim hints.are_for(self) and branch.slack() <= (old branch).slack()
+  claim @keeps_what_works(is_kept, branch.spans, old branch.spans)
+  claim @is_outcome_of(result, is_kept, branch.spans)
+
+  outcome = @try_guess(is_kept, edit branch, links_of, edit hints)
+  :undecided(guess) = outcome else return outcome
+  twigs = @twigs(branch.spans, links_of) else return outcome
+  settled = @settle(twigs, branch.spans, guess, links_of, proof_only(is_kept)) else return :dead_end
+  if @all_meet_at(is_kept, settled) { :solved(settled) } else { :undecided(settled) }
 }
 
 // Whether every line that has a transfer is free to go right round its headway. Any shifts that

@@ -1,4 +1,4 @@
-// Why the search may hold one line still, and why it ends.
+// Why the search may hold one line still.
 
 part of search
 
@@ -35,6 +35,3 @@ proof fn can_hold_still(
     )
   }
 }
-
-// This gets smaller as the search goes deeper, which shows that it ends.
-spec fn Branch.total_width(self) -> Int { @spans.sum(span => span.high - span.low) }
