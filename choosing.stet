@@ -8,16 +8,21 @@ pub spec fn solves(puzzle: Puzzle, spans: [Span], shifts: [Int]) -> Bool {
   is_within(shifts, spans) and every link in puzzle.links { link.meets_with(shifts) }
 }
 
+// Of all the shifts that make every transfer meet, the order of the lines prefers these.
+pub spec fn is_best(puzzle: Puzzle, shifts: [Int]) -> Bool {
+  solves(puzzle, puzzle.spans, shifts) and every other: List<Int> {
+    if solves(puzzle, puzzle.spans, other) { is_preferred(shifts, other) }
+  }
+}
+
 // Returns the shifts that make every transfer meet and move the first line least, then the second,
 // and so on. Returns none if no shifts make them all meet.
 pub fn preferred_shifts(puzzle: Puzzle, edit hints: Hints) -> List<Shift>? {
   proved require hints.are_for(puzzle)
   claim hints.are_for(puzzle)
-  claim if result is some(shifts) { solves(puzzle, puzzle.spans, shifts) }
+  claim if result is some(shifts) { is_best(puzzle, shifts) }
   claim every other: List<Int> {
-    if solves(puzzle, puzzle.spans, other) {
-      result is some(shifts) and is_preferred(shifts, other)
-    }
+    if solves(puzzle, puzzle.spans, other) { result is not none }
   }
 
   var spans = copy puzzle.spans
@@ -78,27 +83,33 @@ fn solve_all(puzzle: Puzzle, spans: [Span], edit hints: Hints) -> List<Shift>? {
   puzzle.solve(List.filled(puzzle.links.size, true), spans, edit hints)
 }
 
-// Says which transfers are in the clash, given that the first few can't all meet. From the last to
-// the first, each is dropped if the others that are left still can't.
-pub fn clashing_links(puzzle: Puzzle, first_few: [Bool], edit hints: Hints) -> List<Bool> {
-  proved require hints.are_for(puzzle), is_clash(puzzle, first_few, first_few.size)
-  proved require every at, is_in in first_few {
-    if is_in {
-      every before in 0..at { first_few[before] }
-    }
-  }
+// Whether the first `count` transfers can all meet.
+pub fn can_meet_first(puzzle: Puzzle, count: Size, edit hints: Hints) -> Bool {
+  proved require hints.are_for(puzzle)
+  claim hints.are_for(puzzle)
+  claim result == any shifts: List<Int> { solves_first(puzzle, count, shifts) }
 
-  claim is_clash(puzzle, result, 0)
+  is_kept = List.filled_by(puzzle.links.size, at => at < count)
+  puzzle.solve(is_kept, puzzle.spans, edit hints) is not none
+}
+
+// Says which transfers are in the clash, given that the first `count` can't all meet. From the last
+// to the first, each is dropped if the others that are left still can't.
+pub fn clashing_links(puzzle: Puzzle, count: Size, edit hints: Hints) -> List<Bool> {
+  proved require hints.are_for(puzzle), count <= puzzle.links.size
+  proved require every shifts: List<Int> { not solves_first(puzzle, count, shifts) }
+  claim is_clash(puzzle, result)
   claim every at, is_in in result {
-    if is_in { first_few[at] }
+    if is_in { at < count }
   }
 
-  var is_kept = copy first_few
-  for at in reverse 0..is_kept.size {
+  var is_kept = List.filled_by(puzzle.links.size, at => at < count)
+  for at in reverse 0..count {
     // Dropping an earlier transfer never makes a later one that was kept unnecessary.
-    invariant is_clash(puzzle, is_kept, at)
+    invariant cant_all_meet(puzzle, is_kept) and every later in at..is_kept.size {
+      if is_kept[later] { is_needed(puzzle, is_kept, later) }
+    }
 
-    if not is_kept[at] { continue }
     is_kept[at] = false
     is_kept[at] = puzzle.solve(is_kept, puzzle.spans, edit hints) is not none
   }
@@ -106,17 +117,29 @@ pub fn clashing_links(puzzle: Puzzle, first_few: [Bool], edit hints: Hints) -> L
   is_kept
 }
 
-// The transfers that are kept can't all meet, and none of them from `start` on could be dropped.
-pub spec fn is_clash(puzzle: Puzzle, is_kept: [Bool], start: Int) -> Bool {
-  is_kept.size == puzzle.links.size
-    and (every shifts: List<Int> {
-      not (is_within(shifts, puzzle.spans) and puzzle.works(is_kept, shifts))
-    })
-    and every at in max(start, 0)..is_kept.size {
-      if is_kept[at] {
-        any shifts: List<Int> { spares(puzzle, is_kept, at, shifts) }
-      }
-    }
+// Each shift is in its line's span, and they make the first `count` transfers meet.
+pub spec fn solves_first(puzzle: Puzzle, count: Int, shifts: [Int]) -> Bool {
+  is_within(shifts, puzzle.spans) and every at, link in puzzle.links {
+    if at < count { link.meets_with(shifts) }
+  }
+}
+
+// The transfers that are kept can't all meet, and none of them could be dropped.
+pub spec fn is_clash(puzzle: Puzzle, is_kept: [Bool]) -> Bool {
+  cant_all_meet(puzzle, is_kept) and every at, is_in in is_kept {
+    if is_in { is_needed(puzzle, is_kept, at) }
+  }
+}
+
+spec fn cant_all_meet(puzzle: Puzzle, is_kept: [Bool]) -> Bool {
+  is_kept.size == puzzle.links.size and every shifts: List<Int> {
+    not (is_within(shifts, puzzle.spans) and puzzle.works(is_kept, shifts))
+  }
+}
+
+// Dropping this transfer, when its turn comes, would let the others meet.
+spec fn is_needed(puzzle: Puzzle, is_kept: [Bool], at: Int) -> Bool {
+  any shifts: List<Int> { spares(puzzle, is_kept, at, shifts) }
 }
 
 // The shifts work for every transfer before this one, and for those after it that are kept.

@@ -3,8 +3,8 @@
 
 part proofs/groups
 
-import ./choosing { clashing_links, is_clash, preferred_shifts, solves }
-import ./leeway { Shift, is_preferred }
+import ./choosing { can_meet_first, clashing_links, is_best, is_clash, preferred_shifts }
+import ./leeway { Shift }
 import ./links { Ends }
 import ./search { Hints, Puzzle }
 
@@ -19,13 +19,8 @@ pub type Answer = shifts(List<Shift>) | clash(List<Bool>)
 
 // Returns the shifts that the order of the lines prefers, or else the clash.
 pub fn answer(puzzle: Puzzle) -> Answer {
-  claim if result is :shifts(best) {
-    solves(puzzle, puzzle.spans, best) and every other: List<Int> {
-      if solves(puzzle, puzzle.spans, other) { is_preferred(best, other) }
-    }
-  }
-
-  claim if result is :clash(is_kept) { is_clash(puzzle, is_kept, 0) }
+  claim if result is :shifts(best) { is_best(puzzle, best) }
+  claim if result is :clash(is_kept) { is_clash(puzzle, is_kept) }
 
   groups = Groups.new(puzzle)
   var bests = List.filled(groups.all.size, List<Shift>())
@@ -40,22 +35,22 @@ pub fn answer(puzzle: Puzzle) -> Answer {
       groups.all.get(stuck) is some(group) and group.clashes_at(is_kept, end)
     } else {
       end == puzzle.links.size
-        and every done in order[..turn] { groups.all[done].prefers(bests[done]) }
+        and every done in order[..turn] { is_best(groups.all[done].puzzle, bests[done]) }
     }
 
     invariant every done in order[..turn] { groups.all[done].can_meet_before(end) }
 
     group = groups.all[at]
-    matters = group.links.map(link => link < end)
+    count = group.links.partition_point(link => link < end)
     var hints = Hints.new(group.puzzle)
     if clash is not none {
-      if group.puzzle.solve(matters, group.puzzle.spans, edit hints) is not none { continue }
+      if can_meet_first(group.puzzle, count, edit hints) { continue }
     } else if preferred_shifts(group.puzzle, edit hints) is some(best) {
       bests[at] = best
       continue
     }
 
-    is_kept = clashing_links(group.puzzle, matters, edit hints)
+    is_kept = clashing_links(group.puzzle, count, edit hints)
     proof clash_has_a_link(group.puzzle, is_kept)
     last = is_kept.find_last_where(is_in => is_in) else never
     proof clash_ends_at(group, is_kept, last)
@@ -73,7 +68,7 @@ pub fn answer(puzzle: Puzzle) -> Answer {
     return :clash(whole)
   }
 
-  prove every at, group in groups.all { group.prefers(bests[at]) }
+  prove every at, group in groups.all { is_best(group.puzzle, bests[at]) }
   best =
     List.filled_by(puzzle.spans.size, line => bests[groups.group_of[line]][groups.place_of[line]])
   proof preference_holds_for_whole(puzzle, groups, bests, best)

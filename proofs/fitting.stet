@@ -2,7 +2,7 @@
 
 part of clockface
 
-import ../choosing { is_clash, solves, spares }
+import ../choosing { is_best, is_clash, spares }
 import ../leeway { is_within, rank, wins_at }
 
 // The puzzle has the plan's lines and transfers, in the same order.
@@ -70,11 +70,7 @@ proof fn wrapping_loses_nothing(plan: Plan, puzzle: Puzzle, shifts: [Int]) {
 }
 
 proof fn preference_carries_over(plan: Plan, puzzle: Puzzle, best: [Int]) {
-  require plan.is_posed_by(puzzle), solves(puzzle, puzzle.spans, best)
-  require every other: List<Int> {
-    if solves(puzzle, puzzle.spans, other) { is_preferred(best, other) }
-  }
-
+  require plan.is_posed_by(puzzle), is_best(puzzle, best)
   claim plan.is_fitted_by(best)
   claim every other: List<Int> {
     if plan.is_fitted_by(other) { is_preferred(best, other) }
@@ -91,7 +87,7 @@ proof fn preference_carries_over(plan: Plan, puzzle: Puzzle, best: [Int]) {
 }
 
 proof fn clash_carries_over(plan: Plan, puzzle: Puzzle, is_kept: [Bool], clashing: [Transfer]) {
-  require plan.is_posed_by(puzzle), is_clash(puzzle, is_kept, 0), plan.are_listed_in_order(clashing)
+  require plan.is_posed_by(puzzle), is_clash(puzzle, is_kept), plan.are_listed_in_order(clashing)
   require every at, is_in in is_kept { clashing.has(plan.minimum_walks.key_at(at)) == is_in }
   claim plan.cant_all_meet(clashing)
   claim every shifts: List<Int> { not plan.is_fitted_by(shifts) }

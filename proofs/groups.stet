@@ -2,8 +2,8 @@
 
 part of groups
 
-import ../choosing { spares }
-import ../leeway { is_within, rank, wins_at }
+import ../choosing { solves, spares }
+import ../leeway { is_preferred, is_within, rank, wins_at }
 
 spec fn rises(positions: [Size]) -> Bool {
   every j in 0..positions.size {
@@ -43,12 +43,6 @@ spec fn Groups.are_of(self, whole: Puzzle) -> Bool {
     }
 }
 
-spec fn Group.prefers(self, best: [Int]) -> Bool {
-  solves(@puzzle, @puzzle.spans, best) and every other: List<Int> {
-    if solves(@puzzle, @puzzle.spans, other) { is_preferred(best, other) }
-  }
-}
-
 // The shifts work for the group's transfers that come before `end` in the whole puzzle.
 spec fn Group.meets_before(self, end: Int, shifts: [Int]) -> Bool {
   is_within(shifts, @puzzle.spans)
@@ -64,21 +58,21 @@ spec fn Group.can_meet_before(self, end: Int) -> Bool {
 
 // This is the group's clash, and its last transfer is at `end` in the whole puzzle.
 spec fn Group.clashes_at(self, is_kept: [Bool], end: Int) -> Bool {
-  is_clash(@puzzle, is_kept, 0) and @links.size == is_kept.size and every i, at in @links {
+  is_clash(@puzzle, is_kept) and @links.size == is_kept.size and every i, at in @links {
     if is_kept[i] { at <= end }
   }
 }
 
 // The shifts that work without a clash's last transfer work for all before it.
 proof fn clash_ends_at(group: Group, is_kept: [Bool], last: Size) {
-  require rises(group.links), group.links.size == is_kept.size, is_clash(group.puzzle, is_kept, 0)
+  require rises(group.links), group.links.size == is_kept.size, is_clash(group.puzzle, is_kept)
   require last < is_kept.size, is_kept[last], every i in last + 1..is_kept.size { not is_kept[i] }
   claim group.clashes_at(is_kept, group.links[last]) and group.can_meet_before(group.links[last])
 }
 
 // A clash can't be empty, since any shifts work for no transfers.
 proof fn clash_has_a_link(puzzle: Puzzle, is_kept: [Bool]) {
-  require is_clash(puzzle, is_kept, 0)
+  require is_clash(puzzle, is_kept)
   claim any is_in in is_kept { is_in }
 
   spec lowest = puzzle.spans.map(span => Int(span.low))
@@ -179,15 +173,12 @@ proof fn preference_holds_for_whole(
   best: [Int],
 ) {
   require groups.are_of(whole), bests.size == groups.all.size, best.size == whole.spans.size
-  require every at, group in groups.all { group.prefers(bests[at]) }
+  require every at, group in groups.all { is_best(group.puzzle, bests[at]) }
   require every line, shift in best {
     bests[groups.group_of[line]].get(groups.place_of[line]) == shift
   }
 
-  claim solves(whole, whole.spans, best)
-  claim every other: List<Int> {
-    if solves(whole, whole.spans, other) { is_preferred(best, other) }
-  }
+  claim is_best(whole, best)
 
   prove every other: List<Int> {
     if solves(whole, whole.spans, other) { is_preferred(best, other) }
@@ -212,7 +203,7 @@ proof fn clash_holds_for_whole(
   require groups.are_of(whole), stuck < groups.all.size, groups.all[stuck].clashes_at(own, end)
   require every group in groups.all { group.can_meet_before(end) }
   require is_kept.size == whole.links.size, groups.all[stuck].is_spread(own, is_kept)
-  claim is_clash(whole, is_kept, 0)
+  claim is_clash(whole, is_kept)
 
   spec group = groups.all[stuck]
   prove every shifts: List<Int> {
