@@ -3,7 +3,9 @@
 
 part proofs/groups
 
-import ./choosing { can_meet_first, clashing_links, is_best, is_clash, preferred_shifts }
+import ./choosing {
+  can_meet_first, clashing_links, is_best, is_clash, preferred_shifts, solves_first,
+}
 import ./leeway { Shift }
 import ./links { Ends }
 import ./search { Hints, Puzzle }
@@ -17,55 +19,33 @@ type Groups { all: List<Group>, group_of: List<Size>, place_of: List<Size> }
 // A clash says which transfers are in it.
 pub type Answer = shifts(List<Shift>) | clash(List<Bool>)
 
+// A group's own clash, and where the last of its transfers is in the whole puzzle.
+type GroupClash { group: Size, is_kept: List<Bool>, end: Size }
+
 // Returns the shifts that the order of the lines prefers, or else the clash.
 pub fn answer(puzzle: Puzzle) -> Answer {
   claim if result is :shifts(best) { is_best(puzzle, best) }
   claim if result is :clash(is_kept) { is_clash(puzzle, is_kept) }
 
   groups = Groups.new(puzzle)
-  var bests = List.filled(groups.all.size, List<Shift>())
-
-  // Of the groups' clashes, dropping from the last transfer to the first leaves the one that ends
-  // soonest. So once there's one, only the transfers before its `end` matter.
-  var clash: (Size, List<Bool>)? = none, end: Size = puzzle.links.size
   order = groups.order()
-  for turn, at in order {
+  var bests = List.filled(groups.all.size, List<Shift>())
+  for turn, group in order {
     invariant bests.size == groups.all.size
-    invariant if clash is some((stuck, is_kept)) {
-      groups.all.get(stuck) is some(group) and group.clashes_at(is_kept, end)
-    } else {
-      end == puzzle.links.size
-        and every done in order[..turn] { is_best(groups.all[done].puzzle, bests[done]) }
+    invariant every done in order[..turn] { is_best(groups.all[done].puzzle, bests[done]) }
+
+    own = groups.all[group].puzzle
+    var hints = Hints.new(own)
+    bests[group] = preferred_shifts(own, edit hints) else {
+      first = groups.clash_in(group, own.links.size, edit hints)
+      clash = groups.soonest_clash(first, order[turn + 1..])
+      prove every done in order[..turn] { groups.all[done].meets_before(clash.end, bests[done]) }
+      proof fewer_can_meet(groups.all[group], first.end, clash.end)
+
+      whole = groups.all[clash.group].spread(clash.is_kept, puzzle.links.size)
+      proof clash_holds_for_whole(puzzle, groups, clash, whole)
+      return :clash(whole)
     }
-
-    invariant every done in order[..turn] { groups.all[done].can_meet_before(end) }
-
-    group = groups.all[at]
-    count = group.links.partition_point(link => link < end)
-    var hints = Hints.new(group.puzzle)
-    if clash is not none {
-      if can_meet_first(group.puzzle, count, edit hints) { continue }
-    } else if preferred_shifts(group.puzzle, edit hints) is some(best) {
-      bests[at] = best
-      continue
-    }
-
-    is_kept = clashing_links(group.puzzle, count, edit hints)
-    proof clash_has_a_link(group.puzzle, is_kept)
-    last = is_kept.find_last_where(is_in => is_in) else never
-    proof clash_ends_at(group, is_kept, last)
-    prove every done in order[..turn] { groups.all[done].can_meet_before(group.links[last]) } by {
-      fewer_can_meet(groups.all[done], end, group.links[last])
-    }
-
-    end = group.links[last]
-    clash = (at, is_kept)
-  }
-
-  if clash is some((stuck, is_kept)) {
-    whole = groups.all[stuck].spread(is_kept, puzzle.links.size)
-    proof clash_holds_for_whole(puzzle, groups, stuck, is_kept, end, whole)
-    return :clash(whole)
   }
 
   prove every at, group in groups.all { is_best(group.puzzle, bests[at]) }
@@ -73,6 +53,49 @@ pub fn answer(puzzle: Puzzle) -> Answer {
     List.filled_by(puzzle.spans.size, line => bests[groups.group_of[line]][groups.place_of[line]])
   proof preference_holds_for_whole(puzzle, groups, bests, best)
   :shifts(best)
+}
+
+// Of the groups' clashes, dropping from the last transfer to the first leaves the one that ends
+// soonest. So once there's one, only the transfers before its end matter in the other groups.
+fn Groups.soonest_clash(self, first: GroupClash, others: [Size]) -> GroupClash {
+  proved require @has_clash(first), every group in others { group < @all.size }
+  proved require every group in @all { group.lists_links() }
+  claim @has_clash(result) and result.end <= first.end
+  claim every group in others { @all[group].can_meet_before(result.end) }
+
+  var soonest = first
+  for turn, group in others {
+    invariant @has_clash(soonest) and soonest.end <= first.end
+    invariant every done in others[..turn] { @all[done].can_meet_before(soonest.end) }
+
+    count = @all[group].links.partition_point(link => link < soonest.end)
+    var hints = Hints.new(@all[group].puzzle)
+    if can_meet_first(@all[group].puzzle, count, edit hints) { continue }
+
+    sooner = @clash_in(group, count, edit hints)
+    prove every done in others[..turn] { @all[done].can_meet_before(sooner.end) } by {
+      fewer_can_meet(@all[done], soonest.end, sooner.end)
+    }
+
+    soonest = sooner
+  }
+
+  soonest
+}
+
+// Returns a group's clash, given that its first `count` transfers can't all meet.
+fn Groups.clash_in(self, group: Size, count: Size, edit hints: Hints) -> GroupClash {
+  proved require group < @all.size, @all[group].lists_links(), count <= @all[group].links.size
+  proved require hints.are_for(@all[group].puzzle)
+  proved require every shifts: List<Int> { not solves_first(@all[group].puzzle, count, shifts) }
+  claim result.group == group and @has_clash(result) and @all[group].can_meet_before(result.end)
+  claim @all[group].links[..count].has(result.end)
+
+  is_kept = clashing_links(@all[group].puzzle, count, edit hints)
+  proof clash_has_a_link(@all[group].puzzle, is_kept)
+  last = is_kept.find_last_where(is_in => is_in) else never
+  proof clash_ends_at(@all[group], is_kept, last)
+  GroupClash { group, is_kept, end: @all[group].links[last] }
 }
 
 fn Groups.new(puzzle: Puzzle) -> Groups {

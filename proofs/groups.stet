@@ -11,12 +11,14 @@ spec fn rises(positions: [Size]) -> Bool {
   }
 }
 
+// The group says where each of its transfers is in the whole puzzle, in order.
+spec fn Group.lists_links(self) -> Bool { @links.size == @puzzle.links.size and rises(@links) }
+
 // The group's lines and transfers are copies of the whole puzzle's, in the same order.
 spec fn Group.is_part_of(self, whole: Puzzle) -> Bool {
   @lines.size == @puzzle.spans.size
-    and @links.size == @puzzle.links.size
     and rises(@lines)
-    and rises(@links)
+    and @lists_links()
     and (every i, line in @lines { whole.spans.get(line) == @puzzle.spans[i] })
     and every i, link in @puzzle.links {
       whole.links.get(@links[i]) is some(given)
@@ -63,9 +65,13 @@ spec fn Group.clashes_at(self, is_kept: [Bool], end: Int) -> Bool {
   }
 }
 
+spec fn Groups.has_clash(self, clash: GroupClash) -> Bool {
+  @all.get(clash.group) is some(group) and group.clashes_at(clash.is_kept, clash.end)
+}
+
 // The shifts that work without a clash's last transfer work for all before it.
 proof fn clash_ends_at(group: Group, is_kept: [Bool], last: Size) {
-  require rises(group.links), group.links.size == is_kept.size, is_clash(group.puzzle, is_kept)
+  require group.lists_links(), is_clash(group.puzzle, is_kept)
   require last < is_kept.size, is_kept[last], every i in last + 1..is_kept.size { not is_kept[i] }
   claim group.clashes_at(is_kept, group.links[last]) and group.can_meet_before(group.links[last])
 }
@@ -192,20 +198,14 @@ proof fn preference_holds_for_whole(
   }
 }
 
-proof fn clash_holds_for_whole(
-  whole: Puzzle,
-  groups: Groups,
-  stuck: Size,
-  own: [Bool],
-  end: Int,
-  is_kept: [Bool],
-) {
-  require groups.are_of(whole), stuck < groups.all.size, groups.all[stuck].clashes_at(own, end)
-  require every group in groups.all { group.can_meet_before(end) }
-  require is_kept.size == whole.links.size, groups.all[stuck].is_spread(own, is_kept)
+proof fn clash_holds_for_whole(whole: Puzzle, groups: Groups, clash: GroupClash, is_kept: [Bool]) {
+  require groups.are_of(whole), groups.has_clash(clash)
+  require every group in groups.all { group.can_meet_before(clash.end) }
+  require is_kept.size == whole.links.size,
+    groups.all[clash.group].is_spread(clash.is_kept, is_kept)
   claim is_clash(whole, is_kept)
 
-  spec group = groups.all[stuck]
+  spec group = groups.all[clash.group]
   prove every shifts: List<Int> {
     if is_within(shifts, whole.spans) { not whole.works(is_kept, shifts) }
   } by {
@@ -213,24 +213,24 @@ proof fn clash_holds_for_whole(
   }
 
   // To spare a transfer, the other groups only have to meet before the clash ends.
-  groups_meet_together(whole, groups, groups.all.size, end)
+  groups_meet_together(whole, groups, groups.all.size, clash.end)
   prove every at, is_in in is_kept {
     if is_in {
       any shifts: List<Int> { spares(whole, is_kept, at, shifts) }
     }
   } by {
     if group.links.find(at) is some(i) {
-      prove own[i] and at <= end
+      prove clash.is_kept[i] and at <= clash.end
       prove every rest: List<Int> {
         every sparing: List<Int> {
-          if groups.meet_before(whole, groups.all.size, end, rest)
-              and spares(group.puzzle, own, i, sparing) {
+          if groups.meet_before(whole, groups.all.size, clash.end, rest)
+              and spares(group.puzzle, clash.is_kept, i, sparing) {
             any shifts: List<Int> { spares(whole, is_kept, at, shifts) }
           }
         }
       } by {
-        patching_is_local(whole, groups, rest, stuck, sparing)
-        prove spares(whole, is_kept, at, groups.patched(rest, stuck, sparing))
+        patching_is_local(whole, groups, rest, clash.group, sparing)
+        prove spares(whole, is_kept, at, groups.patched(rest, clash.group, sparing))
       }
     }
   }
