@@ -13,7 +13,7 @@ import ./search { Hints, Puzzle }
 // `lines` and `links` say where the group's own are in the whole puzzle, and keep its order.
 type Group { lines: List<Size>, links: List<Size>, puzzle: Puzzle }
 
-// For each line, there's its group and its position in that. Some groups may have no lines.
+// For each line, there's its group and its position in that.
 type Groups { all: List<Group>, group_of: List<Size>, place_of: List<Size> }
 
 // A clash says which transfers are in it.
@@ -48,7 +48,7 @@ pub fn answer(puzzle: Puzzle) -> Answer {
     }
   }
 
-  prove every at, group in groups.all { is_best(group.puzzle, bests[at]) }
+  prove every group, best in bests { is_best(groups.all[group].puzzle, best) }
   best =
     List.filled_by(puzzle.spans.size, line => bests[groups.group_of[line]][groups.place_of[line]])
   proof preference_holds_for_whole(puzzle, groups, bests, best)
@@ -101,35 +101,10 @@ fn Groups.clash_in(self, group: Size, count: Size, edit hints: Hints) -> GroupCl
 fn Groups.new(puzzle: Puzzle) -> Groups {
   claim result.are_of(puzzle)
 
-  group_of = label_lines(puzzle)
-  var lines = List.filled(group_of.size, List<Size>()), place_of = List<Size>()
-  for line, at in group_of {
-    invariant lines.size == group_of.size and place_of.size == line
-    invariant every done in 0..line { lines[group_of[done]].get(place_of[done]) == done }
-    invariant every label, own in lines {
-      rises(own) and every i, done in own {
-        done < line and group_of[done] == label and place_of[done] == i
-      }
-    }
-
-    place_of.push(lines[at].size)
-    lines[at].push(line)
-  }
-
-  var links = List.filled(group_of.size, List<Size>())
-  for at, link in puzzle.links {
-    invariant links.size == group_of.size
-    invariant every done in 0..at { links[group_of[puzzle.links[done].ends.from]].has(done) }
-    invariant every label, own in links {
-      rises(own) and every done in own {
-        done < at and group_of[puzzle.links[done].ends.from] == label
-      }
-    }
-
-    links[group_of[link.ends.from]].push(at)
-  }
-
-  all = List.filled_by(group_of.size, at => Group.new(puzzle, lines[at], links[at], place_of))
+  (group_of, count) = number_groups(label_lines(puzzle))
+  (lines, place_of) = gather(group_of, count)
+  (links, _) = gather(puzzle.links.map(link => group_of[link.ends.from]), count)
+  all = List.filled_by(count, group => Group.new(puzzle, lines[group], links[group], place_of))
   Groups { all, group_of, place_of }
 }
 
@@ -168,6 +143,49 @@ fn label_lines(puzzle: Puzzle) -> List<Size> {
   labels
 }
 
+// Turns the lines' labels into groups that are numbered from 0 with no gaps, and counts them.
+fn number_groups(labels: [Size]) -> (List<Size>, Size) {
+  proved require every label in labels { label < labels.size }
+  claim result.0.size == labels.size and every group in result.0 { group < result.1 }
+  claim every line, label in labels {
+    every other in 0..labels.size {
+      if labels[other] == label { result.0[other] == result.0[line] }
+    }
+  }
+
+  var numbers: List<Size?> = List.filled(labels.size, none), count: Size = 0
+  for line, label in labels {
+    invariant numbers.size == labels.size and count <= line
+    invariant every done in labels[..line] { numbers[done] is some(group) and group < count }
+    invariant every number in numbers {
+      if number is some(group) { group < count }
+    }
+
+    if numbers[label] is not none { continue }
+    numbers[label] = count
+    count += 1
+  }
+
+  (labels.map(label => numbers[label] else never), count)
+}
+
+// Takes the group of each line, or of each transfer. Returns each group's members in order, and
+// each member's place among them.
+fn gather(group_of: [Size], count: Size) -> (List<List<Size>>, List<Size>) {
+  proved require every group in group_of { group < count }
+  claim are_gathered(group_of, result.0, result.1) and result.0.size == count
+
+  var members = List.filled(count, List<Size>()), place_of = List<Size>()
+  for member, group in group_of {
+    invariant members.size == count and are_gathered(group_of[..member], members, place_of)
+
+    place_of.push(members[group].size)
+    members[group].push(member)
+  }
+
+  (members, place_of)
+}
+
 fn Group.new(whole: Puzzle, lines: [Size], links: [Size], place_of: [Size]) -> Group {
   proved require rises(lines), rises(links), every line in lines { line < whole.spans.size }
   proved require place_of.size == whole.spans.size,
@@ -194,11 +212,11 @@ fn Group.new(whole: Puzzle, lines: [Size], links: [Size], place_of: [Size]) -> G
 // Any order gives the same answer. But a clash spares the groups after it some work, so those that
 // plainly have one go first, and then the rest by their first transfers.
 fn Groups.order(self) -> List<Size> {
-  claim every at in result { at < @all.size }
-  claim every at in 0..@all.size { result.has(at) }
+  claim every group in result { group < @all.size }
+  claim every group in 0..@all.size { result.has(group) }
 
-  keys = List.filled_by(@all.size, at => {
-    (not @all[at].puzzle.plainly_clashes(), @all[at].links.first() else 0, Size(at))
+  keys = List.filled_by(@all.size, group => {
+    (not @all[group].puzzle.plainly_clashes(), @all[group].links.first() else 0, Size(group))
   })
 
   keys.sorted().map(key => key.2)

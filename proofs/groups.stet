@@ -11,6 +11,19 @@ spec fn rises(positions: [Size]) -> Bool {
   }
 }
 
+// Each member is listed in its own group and no other, at its place, and in order.
+spec fn are_gathered(group_of: [Size], members: [List<Size>], place_of: [Size]) -> Bool {
+  place_of.size == group_of.size
+    and (every member, group in group_of {
+      members.get(group) is some(own) and own.get(place_of[member]) == member
+    })
+    and every group, own in members {
+      rises(own) and every place, member in own {
+        group_of.get(member) == group and place_of[member] == place
+      }
+    }
+}
+
 // The group says where each of its transfers is in the whole puzzle, in order.
 spec fn Group.lists_links(self) -> Bool { @links.size == @puzzle.links.size and rises(@links) }
 
