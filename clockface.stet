@@ -8,7 +8,7 @@ pub module
 must be proved
 must only panic explicitly
 
-part hubs, fitting, proofs/fitting
+part refusals, listing, hubs, fitting, proofs/fitting
 
 import ./cycle { divides }
 import ./leeway { max_leeway }
@@ -101,65 +101,6 @@ pub type Timetable {
   pub readonly transfers: Map<Transfer, Waits>,
 }
 
-// Why something couldn't go into a plan.
-pub type Refusal =
-  | cycle_not_positive(Int)
-  | headway_does_not_divide(line: Text, headway: Int, cycle: Int)
-  | negative_time(line: Text)
-  | no_legs(line: Text)
-  | duplicate_line(line: Text)
-  | unknown_line(line: Text)
-  | no_arrival(line: Text, hub: Text)
-  | no_departure(line: Text, hub: Text)
-  | negative_walk(Transfer)
-  | duplicate_transfer(Transfer)
-  | unlisted_transfer(Transfer)
-
-Refusal is Shown {
-  fn text(self) -> Text {
-    match self {
-      :cycle_not_positive(cycle) => "a cycle has to last at least a minute, not {cycle}"
-      :headway_does_not_divide(line, headway, cycle) =>
-        "line {line}'s headway of {headway} min doesn't divide the cycle of {cycle} min"
-      :negative_time(line) => "line {line} has a negative first departure, running time or dwell"
-      :no_legs(line) => "line {line} has no stop after its origin"
-      :duplicate_line(line) => "there's already a line {line}"
-      :unknown_line(line) => "there's no line {line}"
-      :no_arrival(line, hub) => "line {line} doesn't arrive at {hub}"
-      :no_departure(line, hub) => "line {line} doesn't depart from {hub}"
-      :negative_walk(transfer) => "the transfer from {transfer} has a negative walk"
-      :duplicate_transfer(transfer) => "the transfer from {transfer} is already listed"
-      :unlisted_transfer(transfer) => "the transfer from {transfer} isn't listed"
-    }
-  }
-}
-
-// Why a transfer couldn't have a longest wait. These aren't cases of Refusal, since a program that
-// matches every one of those would stop compiling.
-pub type WaitRefusal = longest_wait_below_walk(Transfer) | walk_too_long(Transfer)
-
-WaitRefusal is Shown {
-  fn text(self) -> Text {
-    match self {
-      :longest_wait_below_walk(transfer) =>
-        "the transfer from {transfer} has a longest wait below its walk"
-      :walk_too_long(transfer) => "the transfer from {transfer} has a walk that's too long"
-    }
-  }
-}
-
-// Why a line couldn't have a leeway. It's apart from Refusal for the same reason.
-pub type LeewayRefusal = leeway_out_of_range(line: Text)
-
-LeewayRefusal is Shown {
-  fn text(self) -> Text {
-    match self {
-      :leeway_out_of_range(line) =>
-        "line {line}'s leeway has to be from 0 to {max_leeway} min each way"
-    }
-  }
-}
-
 // Starts a plan for a timetable that repeats every `cycle` minutes.
 pub fn Plan.new(cycle: Int) -> Plan fails Refusal {
   claim fails == (cycle <= 0)
@@ -232,107 +173,6 @@ pub fn Plan.set_leeway(edit self, line: Str, earlier: Int, later: Int)
   }
 
   @leeways[line] = Leeway { earlier, later }
-}
-
-// Lists a transfer between two lines that are already in the plan, with the minutes that it takes
-// to walk. It can't be listed again, since that would be an unmarked way to shorten its walk.
-pub fn Plan.add_transfer(edit self, transfer: Transfer, minimum_walk: Int) fails Refusal {
-  claim succeeds == (old self).can_list(transfer, minimum_walk)
-  claim if succeeds {
-    @minimum_walks.get(transfer) == minimum_walk and not @longest_waits.has(transfer)
-  } else {
-    identical(self, old self)
-  }
-
-  claim every other: Transfer {
-    other == transfer or @minimum_walks.get(other) == (old @minimum_walks).get(other)
-  }
-
-  claim if succeeds {
-    @minimum_walks.keys() == (old @minimum_walks).keys() + [transfer]
-  }
-
-  claim identical(self, Plan { ..old self, minimum_walks: @minimum_walks })
-
-  @check_transfer(transfer, minimum_walk)
-  @minimum_walks[transfer] = minimum_walk
-}
-
-// Lists a transfer whose passengers take the first train that they can walk to, and pass over any
-// that leaves sooner. Its lines can't meet if a wait, including the walk, is over `longest_wait`.
-pub fn Plan.add_transfer_with_longest_wait(
-  edit self,
-  transfer: Transfer,
-  minimum_walk: Int,
-  longest_wait: Int,
-) fails Refusal | WaitRefusal {
-  claim succeeds
-    == ((old self).can_list(transfer, minimum_walk)
-      and longest_wait >= minimum_walk
-      and minimum_walk + @cycle <= Int.max_value())
-
-  claim if succeeds {
-    @minimum_walks.get(transfer) == minimum_walk and @longest_waits.get(transfer) == longest_wait
-  } else {
-    identical(self, old self)
-  }
-
-  claim every other: Transfer {
-    other == transfer
-      or (@minimum_walks.get(other) == (old @minimum_walks).get(other)
-        and @longest_waits.get(other) == (old @longest_waits).get(other))
-  }
-
-  claim if succeeds {
-    @minimum_walks.keys() == (old @minimum_walks).keys() + [transfer]
-  }
-
-  claim identical(self, Plan {
-    ..old self,
-    minimum_walks: @minimum_walks,
-    longest_waits: @longest_waits,
-  })
-
-  @check_transfer(transfer, minimum_walk)
-  @check_longest_wait(transfer, minimum_walk, longest_wait)
-  @minimum_walks[transfer] = minimum_walk
-  @longest_waits[transfer] = longest_wait
-}
-
-// Refuses a transfer that can't be listed, with or without a longest wait.
-fn Plan.check_transfer(self, transfer: Transfer, minimum_walk: Int) fails Refusal {
-  from = @lines.get(transfer.from) else fail :unknown_line(transfer.from)
-  to = @lines.get(transfer.to) else fail :unknown_line(transfer.to)
-  if not from.arrives_at(transfer.hub) { fail :no_arrival(transfer.from, transfer.hub) }
-  if not to.departs_from(transfer.hub) { fail :no_departure(transfer.to, transfer.hub) }
-  if minimum_walk < 0 { fail :negative_walk(transfer) }
-  if @minimum_walks.has(transfer) { fail :duplicate_transfer(transfer) }
-}
-
-// Refuses a walk and a longest wait that can't go together.
-fn Plan.check_longest_wait(self, transfer: Transfer, minimum_walk: Int, longest_wait: Int)
-    fails WaitRefusal {
-  if longest_wait < minimum_walk { fail :longest_wait_below_walk(transfer) }
-
-  // A wait can be almost a cycle longer than the walk, and has to fit in an Int.
-  if minimum_walk > Int.max_value() - @cycle { fail :walk_too_long(transfer) }
-}
-
-// Lets one listed transfer be shorter than its minimum walk, as for a change across a platform.
-// The timetable still has its walk and its real waits, so `Waits.is_short` shows where it's short.
-// Each arrival then connects with the very next departure, and any longest wait still holds.
-pub restricted fn Plan.allow_short_transfer(edit self, transfer: Transfer) fails Refusal {
-  weakens "Passengers on this transfer may have less than its minimum walk, or no time at all."
-  claim succeeds == @minimum_walks.has(transfer)
-  claim every other: Transfer {
-    @allowed_short.has(other)
-      == ((old @allowed_short).has(other) or (succeeds and other == transfer))
-  }
-
-  claim identical(self, Plan { ..old self, allowed_short: @allowed_short })
-
-  if not @minimum_walks.has(transfer) { fail :unlisted_transfer(transfer) }
-  @allowed_short.add(transfer)
 }
 
 // Builds every line's times and every transfer's waits, or fails with all the pairs that can't
@@ -579,14 +419,6 @@ pub proof fn every_wait_is_real(plan: Plan, transfer: Transfer, arrival: Int) {
 // The timetable has just the plan's lines and transfers, with the right times and waits.
 pub spec fn Timetable.follows(self, plan: Plan) -> Bool {
   @cycle == plan.cycle and plan.has_times(@lines) and plan.has_waits(@transfers, @lines)
-}
-
-// The first line arrives at the hub, the second departs from it, and the transfer is a new one.
-spec fn Plan.can_list(self, transfer: Transfer, minimum_walk: Int) -> Bool {
-  (@lines.get(transfer.from) is some(from) and from.stops()[1..].has(transfer.hub))
-    and (@lines.get(transfer.to) is some(to) and to.stops()[..to.legs.size].has(transfer.hub))
-    and minimum_walk >= 0
-    and not @minimum_walks.has(transfer)
 }
 
 spec fn Plan.has_times(self, times: Map<Text, LineTimes>) -> Bool {

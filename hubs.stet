@@ -2,18 +2,6 @@
 
 part of clockface
 
-// Why a stop's transfers couldn't be listed. It's apart from Refusal, since a program that matches
-// every one of those would stop compiling.
-pub type HubRefusal = no_lines_meet(hub: Text)
-
-HubRefusal is Shown {
-  fn text(self) -> Text {
-    match self {
-      :no_lines_meet(hub) => "no two lines meet at {hub}"
-    }
-  }
-}
-
 // Lists a transfer from each line that arrives at the hub to each other line that departs from it,
 // by arriving line and then by departing line, and returns those that it added. A pair that's
 // already listed keeps its place and its own figures, even if they differ from these. Call it again
