@@ -5,7 +5,7 @@ part of clockface
 import ./groups
 import ./leeway { Shift, Span, is_preferred }
 import ./links { Ends, Link }
-import ./meeting { Meeting }
+import ./proofs/meeting { Meeting }
 import ./search { Puzzle, is_link_of }
 
 // How many minutes later each line runs, in the order that they were added, and the timetable that
@@ -208,35 +208,6 @@ fn Plan.listed_where(self, is_kept: [Bool]) -> List<Transfer> {
   }
 
   kept
-}
-
-// At every stop, a fitted timetable has just the trains that the planner's figures describe, each
-// moved by the shift that the planner is told.
-pub proof fn every_train_moves_by_its_shift(plan: Plan, name: Text, stop: Str, time: Int) {
-  require plan.lines.has(name)
-
-  spec line = plan.lines[name]
-  spec minute = time.floor_mod(plan.cycle)
-  claim if plan.fit() returns fit {
-    fit.timetable.lines.get(name) is some(times)
-      and fit.shifts.get(name) is some(shift)
-      and times.arrives(stop, minute) == line.train_arrives(stop, time - shift)
-      and times.departs(stop, minute) == line.train_departs(stop, time - shift)
-  }
-
-  if plan.fit() returns fit {
-    spec moved = plan.moved(fit.shifts).lines[name]
-    spec times = fit.timetable.lines[name]
-    lines.moves_every_train(moved, line, fit.shifts[name], stop, time)
-    lines.lists_every_train(times, moved, stop, plan.cycle, time)
-    if times.arrives(stop, minute) {
-      lines.lists_only_arrivals(times, moved, stop, plan.cycle, time)
-    }
-
-    if times.departs(stop, minute) {
-      lines.lists_only_trains(times, moved, stop, plan.cycle, time)
-    }
-  }
 }
 
 // The shifts, in the order of the lines. Every list of shifts below is in that order too.

@@ -2,7 +2,7 @@
 // waits, so whether it meets only depends on its *lag*: the second line's shift less the first's.
 
 import ./leeway { Shift, Span, max_leeway }
-import ./meeting { Meeting }
+import ./proofs/meeting { Meeting }
 
 pub type Lag = Int where -2 * max_leeway <= it <= 2 * max_leeway
 

@@ -1,6 +1,6 @@
 import ./lines { Line }
 import ./links { Ends }
-import ./meeting { Meeting }
+import ./proofs/meeting { Meeting }
 
 // Only proofs read a link's meeting, so any will do here.
 spec fn any_meeting() -> Meeting {

@@ -2,7 +2,7 @@
 
 part of search
 
-import ../meeting
+import ./meeting
 
 // Turning shifts that work round the clock can bring one line to any shift in its span.
 proof fn can_hold_still(

@@ -1,8 +1,8 @@
 // What it means for a transfer to meet when its lines move. This is only for proofs. It reads just
 // what the planner gave, on a clock that never wraps, so it shares nothing with the code.
 
-import ./lines { Line, LineTimes }
-import ./transfers { Waits, are_connections }
+import ../lines { Line, LineTimes }
+import ../transfers { Waits, are_connections }
 
 // A listed transfer, with its two lines as the planner gave them.
 pub data Meeting {
