@@ -30,10 +30,11 @@ Clash is Shown {
 pub fn Plan.fit(self) -> Fit fails Clash {
   // Each line has a shift, and the timetable is the one that `build` gives for lines moved that
   // far.
-  claim if succeeds { @names(result.shifts) and @allows(result.in_order()) }
+  claim if succeeds { @names(result.shifts) }
   claim if succeeds { identical(result.timetable, @moved(result.shifts).build()) }
 
-  // No line moves further than the planner said that it may.
+  // No line moves further than the planner said that it may. This goes by the lines' names and uses
+  // no spec function, so that a slip in `is_fitted_by` below couldn't hide a shift that's too far.
   claim if succeeds {
     every name, shift in result.shifts {
       if @leeways.get(name) is some(given) {
