@@ -145,7 +145,6 @@ fn label_lines(puzzle: Puzzle) -> List<Size> {
 
 // Turns the lines' labels into groups that are numbered from 0 with no gaps, and counts them.
 fn number_groups(labels: [Size]) -> (List<Size>, Size) {
-  proved require every label in labels { label < labels.size }
   claim result.0.size == labels.size and every group in result.0 { group < result.1 }
   claim every line, label in labels {
     every other in 0..labels.size {
@@ -153,20 +152,15 @@ fn number_groups(labels: [Size]) -> (List<Size>, Size) {
     }
   }
 
-  var numbers: List<Size?> = List.filled(labels.size, none), count: Size = 0
+  var numbers = Map<Size, Size>(), group_of = List<Size>()
   for line, label in labels {
-    invariant numbers.size == labels.size and count <= line
-    invariant every done in labels[..line] { numbers[done] is some(group) and group < count }
-    invariant every number in numbers {
-      if number is some(group) { group < count }
-    }
+    invariant group_of.size == line and every _, group in numbers { group < numbers.size }
+    invariant every done, group in group_of { numbers.get(labels[done]) == group }
 
-    if numbers[label] is not none { continue }
-    numbers[label] = count
-    count += 1
+    group_of.push(numbers.get_or_insert(label, numbers.size))
   }
 
-  (labels.map(label => numbers[label] else never), count)
+  (group_of, numbers.size)
 }
 
 // Takes the group of each line, or of each transfer. Returns each group's members in order, and
