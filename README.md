@@ -189,7 +189,7 @@ one.
 ### How long it takes
 Fitting never guesses or gives up, and has no time limit, so **a tangled plan may take minutes, or
 far longer,** unless you stop it as shown below. These times are for a built program, on one core, with
-plans that bench/main.stet and bench/trees.stet draw. About three in ten of the trees clash, and two
+plans that bench/hubs_and_regions.stet and bench/trees.stet draw. About three in ten of the trees clash, and two
 in five of the others.
 
 | Plan | Plans drawn | Median | 99 in 100 | Slowest |
@@ -332,14 +332,14 @@ run time.
   A pattern that names every field of a record may need `..` at its end.
 - The text of a `CantMeet`, which has a line for each connection at fault, in every pair, and the
   text of a `Clash`.
-- How long fitting takes. test/speed.sh gives ten seconds to each of 576 drawn hubs and regions, and
-  test/trees.sh five to each of 200 chains and trees. test/groups.sh compares separate groups' time
+- How long fitting takes. test/hubs_and_regions_fit_in_time.sh gives ten seconds to each of 576 drawn hubs and regions, and
+  test/trees_fit_in_time.sh five to each of 200 chains and trees. test/separate_groups_fit_in_time.sh compares separate groups' time
   together with their time apart. test/importer.sh stops a fit at its deadline.
 - That each train is listed exactly once in a transfer's connections, in `arrivals_at` and in
   `departures_from`, even if two share a minute. The proofs only say which minutes are there.
 - The order of a timetable's lines, transfers and connections. That, the listing and a `CantMeet`'s
   text are compared with a slow model on generated plans. So are shifts and clashes.
 - That listing a hub leaves a plan equal to one whose pairs were listed singly. The two are compared
-  on generated plans. test/large_hub.sh lists 999,000 pairs, which takes under a second.
+  on generated plans. test/large_hub_lists_in_time.sh lists 999,000 pairs, which takes under a second.
 - When two plans are equal, and that they then give the same answers in the same order.
 - Which refusal you get, and its wording.

@@ -33,7 +33,7 @@ pub fn Hints.try_unmoved(edit self, line: Size) {
   @guess[line] = 0
 }
 
-// Older blame fades back toward 1. The figures were chosen by running bench/main.stet.
+// Older blame fades back toward 1. The figures were chosen by running bench/hubs_and_regions.stet.
 fn Hints.note_dead_end(edit self, link: Size) {
   proved require link < @blame.size
   claim @guess == old @guess and @blame.size == old @blame.size

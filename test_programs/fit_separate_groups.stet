@@ -4,7 +4,7 @@
 
 import clockface { Leg, Line, Plan, Transfer }
 import random
-import ./timing { Answer, answer, answer_within, judge }
+import ../bench/timing { Answer, answer, answer_within, judge }
 
 // Hourly lines that take turns at one hub. If it's overfull, there isn't quite room for them all.
 fn draw_hub(edit rng: random.Rng, hub: Str, lines: Int, is_overfull: Bool) -> Plan {

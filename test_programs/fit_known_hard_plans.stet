@@ -1,7 +1,7 @@
 // Fits plans that once took minutes, and exits with 1 unless each gets its answer in ten seconds.
 
 import clockface { Leg, Line, Plan, Transfer }
-import ./timing { Answer, answer_within, judge }
+import ../bench/timing { Answer, answer_within, judge }
 
 // Adds hourly lines that all pass through a hub at once, until it has that many. Returns the new
 // transfers between them.

@@ -1,4 +1,4 @@
-// The plan that the examples start from. Its transfers are all at H, in a cycle of an hour.
+// What the tests in this folder share. Their transfers are mostly at H, in a cycle of an hour.
 
 import clockface { Connection, Leg, Line, Plan, Transfer, Waits }
 

@@ -1,4 +1,5 @@
-// Fitting plans that have far too many shifts to try them all. test/speed.sh times such plans.
+// Fitting plans that have far too many shifts to try them all. test/hubs_and_regions_fit_in_time.sh
+// times such plans.
 
 import clockface { Clash, Leg, Line, Plan, Transfer }
 

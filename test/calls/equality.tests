@@ -2,7 +2,7 @@
 
 import clockface { CantMeet, Clash, Leg, Line, Plan, Timetable, Transfer }
 import random
-import ./examples { c_to_d, c_to_e, five_lines }
+import ./helpers { c_to_d, c_to_e, five_lines }
 
 fn plan_of(names: [Str]) -> Plan {
   var plan = Plan.new(60)

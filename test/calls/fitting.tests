@@ -1,7 +1,7 @@
 // Giving lines a leeway, and fitting them together.
 
 import clockface { Clash, Fit, Leeway, Leg, Line, Plan, Transfer }
-import ./examples { a_to_b, c_to_d, c_to_e, five_lines, plan_with, waits }
+import ./helpers { a_to_b, c_to_d, c_to_e, five_lines, plan_with, waits }
 
 test "a leeway replaces the line's last one, and leaves other lines alone" {
   var plan = five_lines()

@@ -96,7 +96,7 @@ fn waits_in(plan: Plan, transfer: Transfer, walk: Int) -> List<Int> {
 }
 
 fn usage() -> u8 {
-  Log.line("usage: bench hub|region|web|country COUNT")
+  Log.line("usage: hubs_and_regions hub|region|web|country COUNT")
   2
 }
 

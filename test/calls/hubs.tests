@@ -1,7 +1,7 @@
 // Listing all of a hub's transfers in one call.
 
 import clockface { Clash, Leg, Line, Plan, Transfer }
-import ./examples { waits }
+import ./helpers { waits }
 
 fn at_h(from: Str, to: Str) -> Transfer { Transfer { hub: "H", from, to } }
 

@@ -1,7 +1,7 @@
 // Transfers with a longest wait. They're all at H, in a cycle of an hour.
 
 import clockface { CantMeet, Plan, Refusal, Transfer, WaitRefusal }
-import ./examples { a_to_b, c_to_d, c_to_e, five_lines, plan_with, waits }
+import ./helpers { a_to_b, c_to_d, c_to_e, five_lines, plan_with, waits }
 
 fn failure(plan: Plan) -> CantMeet {
   _ = plan.build() catch e { return e }

@@ -1,3 +1,7 @@
+// Adding lines, listing transfers with no longest wait, the marked call, and building.
+
+import clockface { Connection, Leg, LegTimes, Line, Plan, Refusal, Transfer, Waits }
+
 // A line from Aarau through Olten to Bern.
 fn intercity(headway: Int = 30) -> Line {
   Line {
