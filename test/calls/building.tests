@@ -1,6 +1,7 @@
 // Adding lines, listing transfers with no longest wait, the marked call, and building.
 
 import clockface { Connection, Leg, LegTimes, Line, Plan, Refusal, Transfer, Waits }
+import ./helpers { failure }
 
 // A line from Aarau through Olten to Bern.
 fn intercity(headway: Int = 30) -> Line {
@@ -159,37 +160,29 @@ test "a walk can't be negative, or be shortened by listing it again" {
   expect plan.build().transfers[onto_branch].minimum_walk == 4
 }
 
-// Returns the pairs that kept the plan from being built.
-fn pairs_that_cant_meet(plan: Plan) -> List<Transfer> {
-  _ = plan.build() catch e { return e.pairs.keys() }
-  []
-}
-
 test "a wait of exactly the minimum walk is enough, and a minute less isn't" {
   var enough = plan_with(branch(first_departure: 2)), short = plan_with(branch(first_departure: 1))
   enough.add_transfer(onto_branch, minimum_walk: 4)
   short.add_transfer(onto_branch, minimum_walk: 4)
   expect enough.build().transfers[onto_branch].connections.map(each => each.wait) == [4, 4]
-  expect pairs_that_cant_meet(short) == [onto_branch]
+  expect failure(short).pairs.keys() == [onto_branch]
 }
 
 test "a train that leaves as the other arrives is a wait of 0, and not of a headway" {
   var plan = plan_with(branch(first_departure: 28))
-  walk = each(0, 1)
-  plan.add_transfer(onto_branch, walk)
-  expect pairs_that_cant_meet(plan).size == walk
+  var with_walk = copy plan
+  plan.add_transfer(onto_branch, minimum_walk: 0)
+  with_walk.add_transfer(onto_branch, minimum_walk: 1)
+  expect plan.build() succeeds
+  expect failure(with_walk).pairs.keys() == [onto_branch]
 }
 
 test "one short connection in the cycle keeps a pair from meeting" {
   var plan = plan_with(branch(first_departure: 0, headway: 60))
   plan.add_transfer(onto_branch, minimum_walk: 4)
-  _ = plan.build() catch e {
-    expect e.pairs[onto_branch].connections.map(each => each.wait) == [32, 2]
-    expect "{e}" == "IC to S3 at Olten: the arrival at minute 58 has 2 min for a walk of 4 min"
-    return
-  }
-
-  expect false
+  e = failure(plan)
+  expect e.pairs[onto_branch].connections.map(each => each.wait) == [32, 2]
+  expect "{e}" == "IC to S3 at Olten: the arrival at minute 58 has 2 min for a walk of 4 min"
 }
 
 test "every pair that can't meet is reported, and no other" {
@@ -200,7 +193,7 @@ test "every pair that can't meet is reported, and no other" {
     plan.add_transfer(Transfer { ..onto_branch, to: name }, minimum_walk: 4)
   }
 
-  expect pairs_that_cant_meet(plan).map(pair => pair.to) == ["S1", "S3"]
+  expect failure(plan).pairs.keys().map(pair => pair.to) == ["S1", "S3"]
 }
 
 test "a failure's text has every short connection of every pair that can't meet, and no other" {
@@ -218,18 +211,13 @@ test "a failure's text has every short connection of every pair that can't meet,
   }
 
   plan.allow_short_transfer(Transfer { ..onto_branch, to: "S5" })
-  _ = plan.build() catch e {
-    expect "{e}" == """
-      IC to S4 at Olten: the arrival at minute 28 has 1 min for a walk of 4 min
-      IC to S4 at Olten: the arrival at minute 58 has 1 min for a walk of 4 min
-      IC to S1 at Olten: the arrival at minute 58 has 2 min for a walk of 32 min
-      IC to S3 at Olten: the arrival at minute 28 has 0 min for a walk of 11 min
-      IC to S3 at Olten: the arrival at minute 58 has 10 min for a walk of 11 min
-      """
-    return
-  }
-
-  expect false
+  expect "{failure(plan)}" == """
+    IC to S4 at Olten: the arrival at minute 28 has 1 min for a walk of 4 min
+    IC to S4 at Olten: the arrival at minute 58 has 1 min for a walk of 4 min
+    IC to S1 at Olten: the arrival at minute 58 has 2 min for a walk of 32 min
+    IC to S3 at Olten: the arrival at minute 28 has 0 min for a walk of 11 min
+    IC to S3 at Olten: the arrival at minute 58 has 10 min for a walk of 11 min
+    """
 }
 
 test "a failure's text isn't cut short, however many pairs can't meet" {
@@ -240,18 +228,12 @@ test "a failure's text isn't cut short, however many pairs can't meet" {
     plan.add_transfer(Transfer { ..onto_branch, to: "S{number}" }, minimum_walk: 4)
   }
 
-  _ = plan.build() catch e {
-    report = "{e}"
-    expect report.lines().size == 200 * 60
-    for at, line in report.lines() {
-      expect line
-        == "IC to S{at / 60} at Olten: the arrival at minute {at % 60} has 0 min for a walk of 4 min"
-    }
-
-    return
+  report = "{failure(plan)}"
+  expect report.lines().size == 200 * 60
+  for at, line in report.lines() {
+    expect line
+      == "IC to S{at / 60} at Olten: the arrival at minute {at % 60} has 0 min for a walk of 4 min"
   }
-
-  expect false
 }
 
 test "a pair with no listed transfer isn't checked" {
@@ -283,14 +265,14 @@ test "the marked call doesn't cover another hub, another line or the opposite ch
 
   plan.allow_short_transfer(allowed)
   plan.allow_short_transfer(at_olten)
-  expect pairs_that_cant_meet(plan) == [opposite, onto_branch, at_bern]
+  expect failure(plan).pairs.keys() == [opposite, onto_branch, at_bern]
 }
 
 test "a transfer can't be allowed before it's listed" {
   var plan = plan_with(branch(first_departure: 0))
   expect plan.allow_short_transfer(onto_branch) fails :unlisted_transfer(onto_branch)
   plan.add_transfer(onto_branch, minimum_walk: 4)
-  expect pairs_that_cant_meet(plan) == [onto_branch]
+  expect failure(plan).pairs.keys() == [onto_branch]
 }
 
 test "the largest times don't overflow" {

@@ -1,8 +1,8 @@
 // When two plans, or two of their answers, are equal.
 
-import clockface { CantMeet, Clash, Leg, Line, Plan, Timetable, Transfer }
+import clockface { Clash, Leg, Line, Plan, Timetable, Transfer }
 import random
-import ./helpers { c_to_d, c_to_e, five_lines }
+import ./helpers { c_to_d, c_to_e, failure, five_lines }
 
 fn plan_of(names: [Str]) -> Plan {
   var plan = Plan.new(60)
@@ -51,11 +51,6 @@ test "order doesn't count when timetables or fits are compared" {
   expect plan != reversed
   expect plan.build() == reversed.build()
   expect plan.fit() == reversed.fit()
-}
-
-fn failure(plan: Plan) -> CantMeet {
-  _ = plan.build() catch e { return e }
-  panic("the plan shouldn't build")
 }
 
 test "order doesn't count when failed builds are compared, though their texts keep it" {

@@ -1,7 +1,7 @@
 // Giving lines a leeway, and fitting them together.
 
-import clockface { Clash, Fit, Leeway, Leg, Line, Plan, Transfer }
-import ./helpers { a_to_b, c_to_d, c_to_e, five_lines, plan_with, waits }
+import clockface { Fit, Leeway, Leg, Line, Plan, Transfer }
+import ./helpers { a_to_b, c_to_d, c_to_e, clash, failure, five_lines, plan_with, refusal, waits }
 
 test "a leeway replaces the line's last one, and leaves other lines alone" {
   var plan = five_lines()
@@ -14,24 +14,13 @@ test "a leeway replaces the line's last one, and leaves other lines alone" {
   ])
 }
 
-// Returns what a planner is told of a leeway, which has to be refused and to change nothing.
-fn refusal(plan: Plan, line: Str, earlier: Int, later: Int) -> Text {
-  var after = plan
-  after.set_leeway(line, earlier, later) catch e {
-    expect after == plan
-    return "{e}"
-  }
-
-  panic("the leeway should be refused")
-}
-
 test "a leeway is refused for an unknown line, and then for its figures" {
   var plan = plan_with(c_to_d, walk: 4, longest: 15)
   plan.set_leeway("D", 10, 10)
-  expect refusal(plan, "Z", -1, 0) == "there's no line Z"
+  expect refusal(plan, :leeway("Z", -1, 0)) == "there's no line Z"
   (earlier, later) =
     each((-1, 0), (0, 1441), (1441, 0), (0, -1), (Int.min_value(), Int.max_value()))
-  expect refusal(plan, "D", earlier, later)
+  expect refusal(plan, :leeway("D", earlier, later))
     == "line D's leeway has to be from 0 to 1440 min each way"
   expect moves(plan.fit()) == [("D", 5)]
 }
@@ -39,11 +28,6 @@ test "a leeway is refused for an unknown line, and then for its figures" {
 // Returns the shifts that aren't 0.
 fn moves(fit: Fit) -> List<(Text, Int)> {
   fit.shifts.map((line, shift) => (line, shift)).filter(((_, shift)) => shift != 0)
-}
-
-fn clash(plan: Plan) -> Clash {
-  _ = plan.fit() catch e { return e }
-  panic("the plan shouldn't fit")
 }
 
 test "a line moves just far enough to meet, and the plan stays as it was" {
@@ -54,10 +38,7 @@ test "a line moves just far enough to meet, and the plan stays as it was" {
   expect fit.timetable.transfers[c_to_d] == waits(4, 15, [(10, 14, 4)])
 
   // Building ignores the leeway.
-  expect plan.build() fails _
-  _ = plan.build() catch e {
-    expect e.pairs == Map.of_pairs([(c_to_d, waits(4, 15, [(10, 9, 59)]))])
-  }
+  expect failure(plan).pairs == Map.of_pairs([(c_to_d, waits(4, 15, [(10, 9, 59)]))])
 
   plan.set_leeway("D", 4, 4)
   expect clash(plan).transfers == [c_to_d]

@@ -1,6 +1,6 @@
 // What the tests in this folder share. Their transfers are mostly at H, in a cycle of an hour.
 
-import clockface { Connection, Leg, Line, Plan, Transfer, Waits }
+import clockface { CantMeet, Clash, Connection, Leg, Line, Plan, Transfer, Waits }
 
 pub const a_to_b = Transfer { hub: "H", from: "A", to: "B" }
 pub const c_to_d = Transfer { hub: "H", from: "C", to: "D" }
@@ -34,4 +34,47 @@ pub fn plan_with(transfer: Transfer, walk: Int, longest: Int) -> Plan {
 pub fn waits(walk: Int, longest: Int?, rows: [(Int, Int, Int)]) -> Waits {
   connections = rows.map(((arrival, departure, wait)) => Connection { arrival, departure, wait })
   Waits { minimum_walk: walk, connections, longest_wait: longest }
+}
+
+// Returns the failure of a build that has to fail.
+pub fn failure(plan: Plan) -> CantMeet {
+  _ = plan.build() catch e { return e }
+  panic("the plan shouldn't build")
+}
+
+// Returns the clash of a fit that has to fail.
+pub fn clash(plan: Plan) -> Clash {
+  _ = plan.fit() catch e { return e }
+  panic("the plan shouldn't fit")
+}
+
+// Lists one transfer, by whichever call suits its figures.
+pub fn list_singly(edit plan: Plan, transfer: Transfer, walk: Int, longest: Int?) {
+  if longest is some(wait) {
+    plan.add_transfer_with_longest_wait(transfer, walk, wait)
+  } else {
+    plan.add_transfer(transfer, walk)
+  }
+}
+
+pub type Call =
+  | transfer(Transfer, walk: Int, longest: Int?)
+  | hub(Text, walk: Int, longest: Int?)
+  | leeway(line: Text, earlier: Int, later: Int)
+
+// Returns what a planner is told of a call, which has to be refused and to change nothing.
+pub fn refusal(plan: Plan, call: Call) -> Text {
+  var after = plan
+  {
+    match call {
+      :transfer(transfer, walk, longest) => list_singly(edit after, transfer, walk, longest)
+      :hub(hub, walk, longest) => _ = after.add_transfers_at(hub, walk, longest)
+      :leeway(line, earlier, later) => after.set_leeway(line, earlier, later)
+    }
+  } catch e {
+    expect after == plan
+    return "{e}"
+  }
+
+  panic("the call should be refused")
 }

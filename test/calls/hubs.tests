@@ -1,7 +1,7 @@
 // Listing all of a hub's transfers in one call.
 
-import clockface { Clash, Leg, Line, Plan, Transfer }
-import ./helpers { waits }
+import clockface { Leg, Line, Plan, Transfer }
+import ./helpers { clash, failure, list_singly, refusal, waits }
 
 fn at_h(from: Str, to: Str) -> Transfer { Transfer { hub: "H", from, to } }
 
@@ -25,23 +25,6 @@ fn four_lines() -> Plan {
   plan
 }
 
-// Returns the text of a build that has to fail.
-fn faults(plan: Plan) -> Text {
-  _ = plan.build() catch e { return "{e}" }
-  panic("the plan shouldn't build")
-}
-
-// Returns what a planner is told of a listing, which has to be refused and to change nothing.
-fn refusal(plan: Plan, hub: Str, walk: Int, longest: Int?) -> Text {
-  var after = plan
-  _ = after.add_transfers_at(hub, walk, longest) catch e {
-    expect after == plan and after.minimum_walks.keys() == plan.minimum_walks.keys()
-    return "{e}"
-  }
-
-  panic("the listing should be refused")
-}
-
 test "every pair at a hub is listed, by arriving line and then by departing line" {
   var plan = four_lines()
   added = plan.add_transfers_at("H", minimum_walk: 4, longest_wait: 15)
@@ -56,7 +39,7 @@ test "every pair at a hub is listed, by arriving line and then by departing line
 test "with no longest wait, a hub's short pair can't meet until the marked call names it" {
   var plan = four_lines()
   plan.add_transfers_at("H", minimum_walk: 7)
-  expect faults(plan) == "A to B at H: the arrival at minute 10 has 6 min for a walk of 7 min"
+  expect "{failure(plan)}" == "A to B at H: the arrival at minute 10 has 6 min for a walk of 7 min"
 
   plan.allow_short_transfer(at_h("A", "B"))
   expect plan.build().transfers.filter((_, found) => found.is_short()).keys() == [at_h("A", "B")]
@@ -73,11 +56,7 @@ test "listing a hub again takes in the lines that were added since" {
     == [at_h("A", "D"), at_h("B", "D"), at_h("D", "B"), at_h("D", "C")]
   expect plan.add_transfers_at("H", 4, 15).is_empty()
 
-  expect plan.build() fails _
-  _ = plan.build() catch e {
-    expect e.pairs == Map.of_pairs([(at_h("D", "B"), waits(4, 15, [(14, 16, 62)]))])
-  }
-
+  expect failure(plan).pairs == Map.of_pairs([(at_h("D", "B"), waits(4, 15, [(14, 16, 62)]))])
   expect plan.fit().shifts.values() == [0, 0, 0, 0, -2]
 }
 
@@ -91,11 +70,7 @@ test "a pair that was listed singly keeps its place" {
 test "a pair that was listed with other figures keeps them" {
   var plan = four_lines()
   own_longest: Int? = each(none, 30)
-  if own_longest is some(longest) {
-    plan.add_transfer_with_longest_wait(at_h("B", "C"), 5, longest)
-  } else {
-    plan.add_transfer(at_h("B", "C"), 5)
-  }
+  list_singly(edit plan, at_h("B", "C"), 5, own_longest)
 
   walk = each(4, 6)
   hub_longest: Int? = each(none, 15, 45)
@@ -124,9 +99,9 @@ test "a pair that the marked call named stays short when its hub is listed" {
 
 test "a stop with no pair is refused, whatever the figures" {
   plan = four_lines()
-  expect refusal(plan, "h", each(4, -1), none) == "no two lines meet at h"
-  expect refusal(plan, "X", 4, 15) == "no two lines meet at X"
-  expect refusal(plan, "W", 4, 3) == "no two lines meet at W"
+  expect refusal(plan, :hub("h", each(4, -1), none)) == "no two lines meet at h"
+  expect refusal(plan, :hub("X", 4, 15)) == "no two lines meet at X"
+  expect refusal(plan, :hub("W", 4, 3)) == "no two lines meet at W"
   expect plan.build().transfers.is_empty()
 }
 
@@ -134,7 +109,7 @@ test "a line doesn't make a pair with itself" {
   var plan = Plan.new(60)
   plan.add_line(through_h("B", arrival: 12, dwell: 4))
   plan.add_transfer(at_h("B", "B"), 4)
-  expect refusal(plan, "H", 4, none) == "no two lines meet at H"
+  expect refusal(plan, :hub("H", 4, none)) == "no two lines meet at H"
 }
 
 test "a ring line's change to itself is only checked once it's listed singly" {
@@ -148,8 +123,8 @@ test "a ring line's change to itself is only checked once it's listed singly" {
 
   r_to_r = at_h("R", "R")
   plan.add_transfer(r_to_r, 4)
-  expect faults(plan) == "R to R at H: the arrival at minute 59 has 1 min for a walk of 4 min"
-  expect plan.fit() fails Clash { transfers: [r_to_r] }
+  expect "{failure(plan)}" == "R to R at H: the arrival at minute 59 has 1 min for a walk of 4 min"
+  expect clash(plan).transfers == [r_to_r]
 }
 
 test "figures are refused for the hub's first pair, even if there's nothing to add" {
@@ -161,11 +136,11 @@ test "figures are refused for the hub's first pair, even if there's nothing to a
 
   first = "the transfer from A to B at H"
   most = Int.max_value()
-  expect refusal(plan, "H", -1, none) == "{first} has a negative walk"
-  expect refusal(plan, "H", -1, -2) == "{first} has a negative walk"
-  expect refusal(plan, "H", 4, 3) == "{first} has a longest wait below its walk"
-  expect refusal(plan, "H", most, 3) == "{first} has a longest wait below its walk"
-  expect refusal(plan, "H", most - 59, most) == "{first} has a walk that's too long"
+  expect refusal(plan, :hub("H", -1, none)) == "{first} has a negative walk"
+  expect refusal(plan, :hub("H", -1, -2)) == "{first} has a negative walk"
+  expect refusal(plan, :hub("H", 4, 3)) == "{first} has a longest wait below its walk"
+  expect refusal(plan, :hub("H", most, 3)) == "{first} has a longest wait below its walk"
+  expect refusal(plan, :hub("H", most - 59, most)) == "{first} has a walk that's too long"
   expect plan.build().transfers.size == listed
 }
 

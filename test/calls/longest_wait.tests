@@ -1,12 +1,7 @@
 // Transfers with a longest wait. They're all at H, in a cycle of an hour.
 
-import clockface { CantMeet, Plan, Refusal, Transfer, WaitRefusal }
-import ./helpers { a_to_b, c_to_d, c_to_e, five_lines, plan_with, waits }
-
-fn failure(plan: Plan) -> CantMeet {
-  _ = plan.build() catch e { return e }
-  panic("the plan shouldn't build")
-}
+import clockface { Refusal, Transfer, WaitRefusal }
+import ./helpers { a_to_b, c_to_d, c_to_e, failure, five_lines, plan_with, refusal, waits }
 
 const after_walk = [(10, 32, 22), (25, 32, 7), (40, 52, 12), (55, 12, 17)]
 const very_next = [(10, 12, 2), (25, 32, 7), (40, 52, 12), (55, 12, 17)]
@@ -110,27 +105,20 @@ test "no walk is too long without a longest wait" {
   expect failure(plan).pairs[c_to_e] == waits(Int.max_value(), none, [(10, 12, 2)])
 }
 
-// Returns what a planner is told of a listing, which has to be refused and to change nothing.
-fn refusal(plan: Plan, transfer: Transfer, walk: Int, longest: Int) -> Text {
-  var after = plan
-  after.add_transfer_with_longest_wait(transfer, walk, longest) catch e {
-    expect after == plan
-    return "{e}"
-  }
-
-  panic("the listing should be refused")
-}
-
 test "a listing gets the usual refusals first, and is refused for its walk's length last" {
   plan = plan_with(c_to_d, walk: 4, longest: 15)
   huge = Int.max_value()
-  expect refusal(plan, Transfer { ..a_to_b, to: "Z" }, huge, 0) == "there's no line Z"
-  expect refusal(plan, Transfer { ..a_to_b, from: "D" }, huge, 0) == "line D doesn't arrive at H"
-  expect refusal(plan, Transfer { ..a_to_b, to: "C" }, huge, 0) == "line C doesn't depart from H"
-  expect refusal(plan, a_to_b, -1, -2) == "the transfer from A to B at H has a negative walk"
-  expect refusal(plan, c_to_d, huge, 0) == "the transfer from C to D at H is already listed"
-  expect refusal(plan, a_to_b, huge, 0)
+  expect refusal(plan, :transfer(Transfer { ..a_to_b, to: "Z" }, huge, 0)) == "there's no line Z"
+  expect refusal(plan, :transfer(Transfer { ..a_to_b, from: "D" }, huge, 0))
+    == "line D doesn't arrive at H"
+  expect refusal(plan, :transfer(Transfer { ..a_to_b, to: "C" }, huge, 0))
+    == "line C doesn't depart from H"
+  expect refusal(plan, :transfer(a_to_b, -1, -2))
+    == "the transfer from A to B at H has a negative walk"
+  expect refusal(plan, :transfer(c_to_d, huge, 0))
+    == "the transfer from C to D at H is already listed"
+  expect refusal(plan, :transfer(a_to_b, huge, 0))
     == "the transfer from A to B at H has a longest wait below its walk"
-  expect refusal(plan, a_to_b, huge, huge)
+  expect refusal(plan, :transfer(a_to_b, huge, huge))
     == "the transfer from A to B at H has a walk that's too long"
 }

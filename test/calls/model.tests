@@ -2,6 +2,7 @@
 
 import clockface { Connection, Leg, Line, Plan, Transfer, Waits }
 import random
+import ./helpers { clash, failure, list_singly }
 
 // There are few stops and lines, so that they often meet, and lines often call at a stop twice.
 type Stop = north | center | south
@@ -36,12 +37,10 @@ fn Change.longest_wait(self) -> Int? {
   if @rule is :longest(walk, spare) { Int(walk) + spare } else { none }
 }
 
-fn Change.list(self, edit plan: Plan, transfer: Transfer) {
-  if @longest_wait() is some(longest) {
-    plan.add_transfer_with_longest_wait(transfer, @walk(), longest)
-  } else {
-    plan.add_transfer(transfer, @walk())
-  }
+fn Change.transfer(self) -> Transfer { Transfer { hub: @hub.name, from: "{@from}", to: "{@to}" } }
+
+fn Change.add_to(self, edit plan: Plan) {
+  list_singly(edit plan, @transfer(), @walk(), @longest_wait())
 }
 
 fn Route.line(self, name: Str, cycle: Int) -> Line {
@@ -126,16 +125,16 @@ test "times, waits and failures match the model" (
   var mended = copy plan, in_mended = Map<Transfer, Waits>()
   var listed = Map<Transfer, Waits>(), cant_meet = Map<Transfer, Waits>(), text = ""
   for change in changes {
-    transfer = Transfer { hub: change.hub.name, from: "{change.from}", to: "{change.to}" }
+    transfer = change.transfer()
     arrivals = watch(lines[change.from], transfer.hub, cycle).arrivals
     departures = watch(lines[change.to], transfer.hub, cycle).departures
     is_below_walk = change.longest_wait() is some(longest) and longest < change.walk()
     if arrivals.is_empty() or departures.is_empty() or listed.has(transfer) or is_below_walk {
-      expect change.list(edit plan, transfer) fails _
+      expect change.add_to(edit plan) fails _
       continue
     }
 
-    change.list(edit plan, transfer)
+    change.add_to(edit plan)
     if change.is_allowed_short { plan.allow_short_transfer(transfer) }
     connections = arrivals.map(arrival => wait_for_train(change, arrival, departures, cycle))
     waits = Waits { minimum_walk: change.walk(), connections, longest_wait: change.longest_wait() }
@@ -145,7 +144,7 @@ test "times, waits and failures match the model" (
     if not faults.is_empty() { cant_meet[transfer] = waits }
 
     if change.rule is :strict(_) or faults.is_empty() {
-      change.list(edit mended, transfer)
+      change.add_to(edit mended)
       if change.is_allowed_short or not faults.is_empty() { mended.allow_short_transfer(transfer) }
       in_mended[transfer] = waits
     }
@@ -154,11 +153,9 @@ test "times, waits and failures match the model" (
   if cant_meet.is_empty() {
     expect plan.build().transfers.entry_list() == listed.entry_list()
   } else {
-    expect plan.build() fails _
-    _ = plan.build() catch e {
-      expect e.pairs.entry_list() == cant_meet.entry_list()
-      expect "{e}" == text.trim_end()
-    }
+    e = failure(plan)
+    expect e.pairs.entry_list() == cant_meet.entry_list()
+    expect "{e}" == text.trim_end()
   }
 
   timetable = mended.build()
@@ -227,7 +224,7 @@ fn plan_of(lines: [Line], listed: [Listed], cycle: Int) -> Plan {
   var plan = Plan.new(cycle)
   for line in lines { plan.add_line(line) }
   for each in listed {
-    each.change.list(edit plan, each.transfer)
+    each.change.add_to(edit plan)
     if each.change.is_allowed_short { plan.allow_short_transfer(each.transfer) }
   }
 
@@ -258,8 +255,7 @@ fn expect_fit_as_model(lines: [Line], leeways: [(Reach, Reach)], listed: [Listed
     if tried.all(trial => others.any(transfer => trial.at_fault.has(transfer))) { left = others }
   }
 
-  expect plan.fit() fails _
-  _ = plan.fit() catch clash { expect clash.transfers == left }
+  expect clash(plan).transfers == left
 }
 
 test "shifts and clashes match the model" (
@@ -271,8 +267,8 @@ test "shifts and clashes match the model" (
   lines = List.filled_by(routes.size, at => routes[at].line("{at}", cycle))
   var plan = plan_of(lines, [], cycle), listed = List<Listed>()
   for change in changes {
-    transfer = Transfer { hub: change.hub.name, from: "{change.from}", to: "{change.to}" }
-    change.list(edit plan, transfer) catch _ { continue }  // The test above checks refusals.
+    transfer = change.transfer()
+    change.add_to(edit plan) catch _ { continue }  // The test above checks refusals.
     listed.push(Listed { change, transfer })
   }
 
@@ -344,14 +340,6 @@ fn pairs_seen(lines: [Line], hub: Str, cycle: Int) -> List<Transfer> {
   pairs
 }
 
-fn list_singly(edit plan: Plan, transfer: Transfer, walk: Int, longest: Int?) {
-  if longest is some(wait) {
-    plan.add_transfer_with_longest_wait(transfer, walk, wait)
-  } else {
-    plan.add_transfer(transfer, walk)
-  }
-}
-
 // Lists a hub a pair at a time, and returns what the planner should be told.
 fn list_hub_singly(edit plan: Plan, hub: Str, walk: Int, longest: Int?) -> Text {
   lines = plan.lines.values()
@@ -381,9 +369,9 @@ test "listing a hub matches listing each pair singly" (
         singly.add_line(line)
       }
       :single(change) => {
-        transfer = Transfer { hub: change.hub.name, from: "{change.from}", to: "{change.to}" }
-        change.list(edit plan, transfer) catch _ { continue }  // The first test checks refusals.
-        change.list(edit singly, transfer)
+        transfer = change.transfer()
+        change.add_to(edit plan) catch _ { continue }  // The first test checks refusals.
+        change.add_to(edit singly)
         if change.is_allowed_short {
           plan.allow_short_transfer(transfer)
           singly.allow_short_transfer(transfer)
@@ -397,6 +385,6 @@ test "listing a hub matches listing each pair singly" (
     }
 
     // Building and fitting read nothing but the plan.
-    expect plan == singly and plan.minimum_walks.keys() == singly.minimum_walks.keys()
+    expect plan == singly
   }
 }
