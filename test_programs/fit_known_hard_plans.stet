@@ -2,34 +2,12 @@
 
 import clockface { Leg, Line, Plan, Transfer }
 import ../bench/timing { Answer, answer_within, judge }
-
-// Adds hourly lines that all pass through a hub at once, until it has that many. Returns the new
-// transfers between them.
-fn add_hub(edit plan: Plan, hub: Str, lines: Int, walk: Int) -> ignorable List<Transfer> {
-  legs = [Leg { to: hub, running_time: 10 }, Leg { to: "Y{hub}", running_time: 10 }]
-  for n in 1..=lines {
-    name = "{hub}{n}"
-    if plan.lines.has(name) { continue }
-    plan.add_line(Line { name, headway: 60, first_departure: 0, origin: "X{hub}", legs: copy legs })
-    plan.set_leeway(name, earlier: 30, later: 30)
-  }
-
-  plan.add_transfers_at(hub, walk)
-}
+import ../test/support/hub_lines { add_hub, ends_at, starts_from }
 
 // Adds two lines that can't move, and returns the transfer from C, which arrives at minute 10.
 fn add_pair(edit plan: Plan, departure: Int) -> ignorable Transfer {
-  to_hub = [Leg { to: "H", running_time: 10 }]
-  from_hub = [Leg { to: "Y", running_time: 10 }]
-  plan.add_line(Line { name: "C", headway: 60, first_departure: 0, origin: "X", legs: to_hub })
-  plan.add_line(Line {
-    name: "D",
-    headway: 60,
-    first_departure: departure,
-    origin: "H",
-    legs: from_hub,
-  })
-
+  plan.add_line(ends_at("H", "C", arrival: 10))
+  plan.add_line(starts_from("H", "D", departure))
   transfer = Transfer { hub: "H", from: "C", to: "D" }
   plan.add_transfer_with_longest_wait(transfer, 4, 15)
   transfer
@@ -39,29 +17,30 @@ data Case { name: Text, plan: Plan, expected: Answer }
 
 fn separate_hubs() -> List<Case> {
   var cases = List<Case>(), plan = Plan.new(60)
-  add_hub(edit plan, "A", lines: 9, walk: 6)
+  add_hub(edit plan, "A", arrivals: [10; 9], walk: 6)
   cases.push(Case { name: "hub A", plan, expected: :shifts([0, 6, -6, 12, -12, 18, -18, 24, -24]) })
-  at_b = add_hub(edit plan, "B", lines: 9, walk: 7)
+  at_b = add_hub(edit plan, "B", arrivals: [10; 9], walk: 7)
   cases.push(Case { name: "hubs A and B", plan, expected: :clash(at_b) })
 
   plan = Plan.new(60)
-  add_hub(edit plan, "B", lines: 9, walk: 7)
+  add_hub(edit plan, "B", arrivals: [10; 9], walk: 7)
   var with_pair = copy plan
-  add_hub(edit plan, "A", lines: 9, walk: 6)
+  add_hub(edit plan, "A", arrivals: [10; 9], walk: 6)
   cases.push(Case { name: "hubs B and A", plan, expected: :clash(at_b) })
   add_pair(edit with_pair, departure: 15)
   cases.push(Case { name: "hub B and a pair", plan: with_pair, expected: :clash(at_b) })
 
   plan = Plan.new(60)
-  at_a = add_hub(edit plan, "A", lines: 8, walk: 8)
-  add_hub(edit plan, "B", lines: 8, walk: 8)
+  at_a = add_hub(edit plan, "A", arrivals: [10; 8], walk: 8)
+  add_hub(edit plan, "B", arrivals: [10; 8], walk: 8)
   cases.push(Case { name: "two overfull hubs", plan, expected: :clash(at_a) })
 
-  // A hub that would take hours needn't be fitted if most of it is listed after a plain clash.
+  // A hub that would take hours needn't be fitted if most of it is listed after a plain
+  // clash.
   plan = Plan.new(60)
-  add_hub(edit plan, "A", lines: 2, walk: 5)
+  add_hub(edit plan, "A", arrivals: [10; 2], walk: 5)
   late = add_pair(edit plan, departure: 9)
-  add_hub(edit plan, "A", lines: 14, walk: 5)
+  add_hub(edit plan, "A", arrivals: [10; 14], walk: 5)
   cases.push(Case { name: "a clash amid a slow hub", plan, expected: :clash([late]) })
   cases
 }

@@ -2,21 +2,16 @@
 // unless that takes about as long to fit as the groups do one after another, and gets the same
 // answer.
 
-import clockface { Leg, Line, Plan, Transfer }
+import clockface { Plan, Transfer }
 import random
 import ../bench/timing { Answer, answer, answer_within, judge }
+import ../test/support/hub_lines { add_free_line, add_hub }
 
 // Hourly lines that take turns at one hub. If it's overfull, there isn't quite room for them all.
 fn draw_hub(edit rng: random.Rng, hub: Str, lines: Int, is_overfull: Bool) -> Plan {
   var plan = Plan.new(60)
-  for n in 0..lines {
-    legs = [Leg { to: hub, running_time: 10 }, Leg { to: "Y", running_time: 10 }]
-    name = "{hub}.{n}"
-    plan.add_line(Line { name, headway: 60, first_departure: rng.below(60), origin: "X", legs })
-    plan.set_leeway(name, 30, 30)
-  }
-
-  plan.add_transfers_at(hub, 60 / lines + Int(is_overfull))
+  arrivals = List.filled_by(lines, _ => 10 + rng.below(60))
+  add_hub(edit plan, hub, arrivals, walk: 60 / lines + Int(is_overfull))
   plan
 }
 
@@ -49,8 +44,7 @@ fn merged<T: Copy>(edit rng: random.Rng, lists: [List<T>]) -> List<(Int, T)> {
 fn together(edit rng: random.Rng, groups: [Plan]) -> Plan {
   var plan = Plan.new(60)
   for (_, line) in merged(edit rng, groups.map(group => group.lines.values())) {
-    plan.add_line(line)
-    plan.set_leeway(line.name, 30, 30)
+    add_free_line(edit plan, line)
   }
 
   for (at, transfer) in merged(edit rng, groups.map(group => group.minimum_walks.keys())) {

@@ -1,8 +1,9 @@
 // When two plans, or two of their answers, are equal.
 
-import clockface { Clash, Leg, Line, Plan, Timetable, Transfer }
+import clockface { Clash, Plan, Timetable, Transfer }
 import random
-import ./helpers { c_to_d, c_to_e, failure, five_lines }
+import ../support/hub_lines { passes_through }
+import ./helpers { at_h, c_to_d, c_to_e, failure, five_lines }
 
 fn plan_of(names: [Str]) -> Plan {
   var plan = Plan.new(60)
@@ -88,12 +89,9 @@ fn reordered<T: Copy>(items: [T], at: Size, is_wanted: Bool) -> List<T> {
 fn draw_plan(seed: Int, twist: Twist?) -> Plan {
   var rng = random.new(seed), plan = Plan.new(if twist == :other_cycle { 24 } else { 12 })
   at = Size(rng.below(60))
-  lines = ["A", "B", "C"].map(name => Line {
-    name,
-    headway: 12,
-    first_departure: rng.below(12) + Int(twist == :other_line),
-    origin: "X",
-    legs: [Leg { to: "H", running_time: 1, dwell: 2 }, Leg { to: "Y", running_time: 1 }],
+  lines = ["A", "B", "C"].map(name => {
+    arrival = 1 + rng.below(12) + Int(twist == :other_line)
+    passes_through("H", name, arrival, dwell: 2, headway: 12)
   })
 
   for line in reordered(lines, at, twist == :line_order) { plan.add_line(line) }
@@ -102,7 +100,7 @@ fn draw_plan(seed: Int, twist: Twist?) -> Plan {
 
   var pairs: List<(Text, Text)> = [("A", "B"), ("A", "C"), ("B", "A"), ("B", "C"), ("C", "A")]
   rng.shuffle(edit pairs)
-  transfers = pairs.map(((from, to)) => Transfer { hub: "H", from, to })
+  transfers = pairs.map(((from, to)) => at_h(from, to))
   walk = rng.below(3) + Int(twist == :other_walk)
   longest = 3 + rng.below(8) + Int(twist == :other_longest_wait)
   for transfer in reordered(transfers, at, twist == :transfer_order) {

@@ -1,7 +1,10 @@
 // Giving lines a leeway, and fitting them together.
 
-import clockface { Fit, Leeway, Leg, Line, Plan, Transfer }
-import ./helpers { a_to_b, c_to_d, c_to_e, clash, failure, five_lines, plan_with, refusal, waits }
+import clockface { Fit, Leeway, Plan, Transfer }
+import ../support/hub_lines { ends_at, passes_through, starts_from }
+import ./helpers {
+  a_to_b, at_h, c_to_d, c_to_e, clash, failure, five_lines, plan_with, refusal, waits,
+}
 
 test "a leeway replaces the line's last one, and leaves other lines alone" {
   var plan = five_lines()
@@ -128,10 +131,8 @@ test "a plan with no lines fits" { expect Plan.new(60).fit().shifts.is_empty() }
 
 test "of two clashes that share no line, it's the one whose last transfer was listed first" {
   var plan = five_lines()
-  to_hub = [Leg { to: "K", running_time: 10 }]
-  from_hub = [Leg { to: "Z", running_time: 10 }]
-  plan.add_line(Line { name: "P", headway: 60, first_departure: 0, origin: "W", legs: to_hub })
-  plan.add_line(Line { name: "Q", headway: 60, first_departure: 9, origin: "K", legs: from_hub })
+  plan.add_line(ends_at("K", "P", arrival: 10))
+  plan.add_line(starts_from("K", "Q", departure: 9))
   plan.set_leeway("C", 10, 10)
   plan.add_transfer_with_longest_wait(c_to_e, 2, 5)
 
@@ -145,15 +146,14 @@ test "of two clashes that share no line, it's the one whose last transfer was li
 
 test "lines of separate groups keep the order that they were added in, and so do their transfers" {
   var plan = Plan.new(60)
-  for (name, first_departure, origin, to, earlier, later) in [
-    ("C", 0, "X", "H", 10, 10),
-    ("P", 0, "X", "K", 10, 10),
-    ("D", 9, "H", "Y", 0, 3),
-    ("Q", 11, "K", "Y", 1, 1),
+  for (line, earlier, later) in [
+    (ends_at("H", "C", arrival: 10), 10, 10),
+    (ends_at("K", "P", arrival: 10), 10, 10),
+    (starts_from("H", "D", departure: 9), 0, 3),
+    (starts_from("K", "Q", departure: 11), 1, 1),
   ] {
-    legs = [Leg { to, running_time: 10 }]
-    plan.add_line(Line { name, headway: 60, first_departure, origin, legs })
-    plan.set_leeway(name, earlier, later)
+    plan.add_line(line)
+    plan.set_leeway(line.name, earlier, later)
   }
 
   p_to_q = Transfer { hub: "K", from: "P", to: "Q" }
@@ -166,13 +166,9 @@ test "lines of separate groups keep the order that they were added in, and so do
 
 test "a ring of transfers through a line that can't move is fitted, or clashes where it's too tight" {
   var plan = Plan.new(60)
-  legs = [Leg { to: "H", running_time: 10 }, Leg { to: "Y", running_time: 10 }]
-  for name in ["F", "G", "J"] {
-    plan.add_line(Line { name, headway: 60, first_departure: 0, origin: "X", legs })
-  }
-
+  for name in ["F", "G", "J"] { plan.add_line(passes_through("H", name, arrival: 10)) }
   for name in ["G", "J"] { plan.set_leeway(name, 30, 30) }
-  ring = [("F", "G"), ("G", "J"), ("J", "F")].map(((from, to)) => Transfer { hub: "H", from, to })
+  ring = [at_h("F", "G"), at_h("G", "J"), at_h("J", "F")]
   for transfer in ring { plan.add_transfer_with_longest_wait(transfer, 18, 22) }
   fit = plan.fit()
   expect fit.shifts.values() == [0, 18, -20]

@@ -1,26 +1,23 @@
 // What the tests in this folder share. Their transfers are mostly at H, in a cycle of an hour.
 
-import clockface { CantMeet, Clash, Connection, Leg, Line, Plan, Transfer, Waits }
+import clockface { CantMeet, Clash, Connection, Plan, Transfer, Waits }
+import ../support/hub_lines { ends_at, starts_from }
 
-pub const a_to_b = Transfer { hub: "H", from: "A", to: "B" }
-pub const c_to_d = Transfer { hub: "H", from: "C", to: "D" }
-pub const c_to_e = Transfer { hub: "H", from: "C", to: "E" }
+pub fn at_h(from: Str, to: Str) -> Transfer { Transfer { hub: "H", from, to } }
+
+pub const a_to_b = at_h("A", "B")
+pub const c_to_d = at_h("C", "D")
+pub const c_to_e = at_h("C", "E")
 
 // A arrives at 10, 25, 40 and 55, and B leaves at 12, 32 and 52. C arrives at 10, D leaves at 9 and
 // E leaves at 12.
 pub fn five_lines() -> Plan {
   var plan = Plan.new(60)
-  for (name, headway, first_departure, origin, to) in [
-    ("A", 15, 0, "X", "H"),
-    ("B", 20, 12, "H", "Y"),
-    ("C", 60, 0, "X", "H"),
-    ("D", 60, 9, "H", "Y"),
-    ("E", 60, 12, "H", "Y"),
-  ] {
-    legs = [Leg { to, running_time: 10 }]
-    plan.add_line(Line { name, headway, first_departure, origin, legs })
-  }
-
+  plan.add_line(ends_at("H", "A", arrival: 10, headway: 15))
+  plan.add_line(starts_from("H", "B", departure: 12, headway: 20))
+  plan.add_line(ends_at("H", "C", arrival: 10))
+  plan.add_line(starts_from("H", "D", departure: 9))
+  plan.add_line(starts_from("H", "E", departure: 12))
   plan
 }
 

@@ -1,27 +1,16 @@
 // Listing all of a hub's transfers in one call.
 
-import clockface { Leg, Line, Plan, Transfer }
-import ./helpers { clash, failure, list_singly, refusal, waits }
-
-fn at_h(from: Str, to: Str) -> Transfer { Transfer { hub: "H", from, to } }
-
-// A line from X that reaches H at `arrival`, stands for `dwell` minutes and goes on to Y.
-fn through_h(name: Str, arrival: Int, dwell: Int, headway: Int = 60) -> Line {
-  legs = [Leg { to: "H", running_time: arrival, dwell }, Leg { to: "Y", running_time: 10 }]
-  Line { name, headway, first_departure: 0, origin: "X", legs }
-}
-
-fn one_leg(name: Str, first_departure: Int, origin: Str, to: Str) -> Line {
-  Line { name, headway: 60, first_departure, origin, legs: [Leg { to, running_time: 10 }] }
-}
+import clockface { Leg, Line, Plan }
+import ../support/hub_lines { add_free_line, ends_at, passes_through, starts_from }
+import ./helpers { at_h, clash, failure, list_singly, refusal, waits }
 
 // A ends at H at 10, B arrives at 12 and goes on at 16, C starts there at 20 and Z doesn't call.
 fn four_lines() -> Plan {
   var plan = Plan.new(60)
-  plan.add_line(one_leg("A", 0, "X", "H"))
-  plan.add_line(through_h("B", arrival: 12, dwell: 4))
-  plan.add_line(one_leg("C", 20, "H", "Y"))
-  plan.add_line(one_leg("Z", 0, "Y", "W"))
+  plan.add_line(ends_at("H", "A", arrival: 10))
+  plan.add_line(passes_through("H", "B", arrival: 12, dwell: 4))
+  plan.add_line(starts_from("H", "C", departure: 20))
+  plan.add_line(Line { ..ends_at("W", "Z", arrival: 10), origin: "Y" })
   plan
 }
 
@@ -48,7 +37,7 @@ test "with no longest wait, a hub's short pair can't meet until the marked call 
 test "listing a hub again takes in the lines that were added since" {
   var plan = four_lines()
   plan.add_transfers_at("H", 4, 15)
-  plan.add_line(through_h("D", arrival: 14, dwell: 4))
+  plan.add_line(passes_through("H", "D", arrival: 14, dwell: 4))
   plan.set_leeway("D", 5, 5)
   expect plan.build().transfers.size == 3
 
@@ -84,9 +73,9 @@ test "a pair that was listed with other figures keeps them" {
 
 test "a pair that the marked call named stays short when its hub is listed" {
   var plan = Plan.new(60)
-  plan.add_line(one_leg("C", 0, "X", "H"))
-  plan.add_line(one_leg("D", 9, "H", "Y"))
-  plan.add_line(one_leg("E", 12, "H", "Y"))
+  plan.add_line(ends_at("H", "C", arrival: 10))
+  plan.add_line(starts_from("H", "D", departure: 9))
+  plan.add_line(starts_from("H", "E", departure: 12))
   plan.add_transfer_with_longest_wait(at_h("C", "E"), 4, 15)
   plan.allow_short_transfer(at_h("C", "E"))
   expect plan.add_transfers_at("H", 7, 60) == [at_h("C", "D")]
@@ -107,7 +96,7 @@ test "a stop with no pair is refused, whatever the figures" {
 
 test "a line doesn't make a pair with itself" {
   var plan = Plan.new(60)
-  plan.add_line(through_h("B", arrival: 12, dwell: 4))
+  plan.add_line(passes_through("H", "B", arrival: 12, dwell: 4))
   plan.add_transfer(at_h("B", "B"), 4)
   expect refusal(plan, :hub("H", 4, none)) == "no two lines meet at H"
 }
@@ -117,7 +106,7 @@ test "a ring line's change to itself is only checked once it's listed singly" {
   legs = [Leg { to: "K", running_time: 30, dwell: 2 }, Leg { to: "H", running_time: 27 }]
   plan.add_line(Line { name: "R", headway: 60, first_departure: 0, origin: "H", legs })
   plan.set_leeway("R", 30, 30)
-  plan.add_line(one_leg("E", 12, "H", "Y"))
+  plan.add_line(starts_from("H", "E", departure: 12))
   expect plan.add_transfers_at("H", 4) == [at_h("R", "E")]
   expect plan.build().transfers.values() == [waits(4, none, [(59, 12, 13)])]
 
@@ -155,8 +144,8 @@ test "a hub takes the least and the largest figures that a single transfer does"
 test "one call lists the 56 transfers of eight lines, which then fit" {
   var plan = Plan.new(60)
   for at in 0..8 {
-    plan.add_line(through_h("L{at + 1}", arrival: 4 * at, dwell: 6, headway: 30))
-    plan.set_leeway("L{at + 1}", 30, 30)
+    line = passes_through("H", "L{at + 1}", arrival: 4 * at, dwell: 6, headway: 30)
+    add_free_line(edit plan, line)
   }
 
   added = plan.add_transfers_at("H", 4, 10)
