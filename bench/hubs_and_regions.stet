@@ -3,7 +3,7 @@
 
 import clockface { Leg, Line, Plan, Transfer }
 import random
-import ./timing { report }
+import ./timing { report, waits_in }
 
 // Each line calls at `calls` of the hubs. A transfer is between two lines that call at the same
 // one.
@@ -76,23 +76,17 @@ fn draw_plan(edit rng: random.Rng, kind: Kind, style: Style, must_fit: Bool) -> 
       step = headway.gcd(plan.lines[transfer.from].headway)
       var longest = walk + headway - step + step * window / 60
       if must_fit {
-        longest = max(longest, waits_in(moved, transfer, walk).max() else 0)
+        longest = max(longest, waits_in(moved, transfer, walk).longest)
       }
 
       plan.add_transfer_with_longest_wait(transfer, walk, longest)
     } else {
-      shortest = waits_in(moved, transfer, 0).min() else 0
+      shortest = waits_in(moved, transfer, 0).shortest
       plan.add_transfer(transfer, if must_fit { min(walk, shortest) } else { walk })
     }
   }
 
   plan
-}
-
-fn waits_in(plan: Plan, transfer: Transfer, walk: Int) -> List<Int> {
-  var trial = copy plan
-  trial.add_transfer_with_longest_wait(transfer, walk, Int.max_value())
-  trial.build().transfers[transfer].connections.map(connection => connection.wait)
 }
 
 fn usage() -> u8 {

@@ -20,6 +20,17 @@ pub fn judge(found: Answer?, expected: Answer) -> Str {
   if found is none { "too slow" } else if found == expected { "ok" } else { "wrong" }
 }
 
+pub data WaitRange { shortest: Int, longest: Int }
+
+// Returns the waits that a transfer between two of the plan's lines would have, with that walk.
+pub fn waits_in(plan: Plan, transfer: Transfer, walk: Int) -> WaitRange {
+  var trial = Plan.new(plan.cycle)
+  for name in [transfer.from, transfer.to] { trial.add_line(plan.lines[name]) }
+  trial.add_transfer_with_longest_wait(transfer, walk, Int.max_value())
+  waits = trial.build().transfers[transfer].connections.map(each => each.wait).sorted()
+  WaitRange { shortest: waits[0], longest: waits[waits.size - 1] }
+}
+
 // Prints the figures that README.md gives.
 pub fn report(take times: List<Duration>, clashes: Int) {
   times.sort()

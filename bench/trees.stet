@@ -3,7 +3,7 @@
 
 import clockface { Leg, Line, Plan, Transfer }
 import random
-import ./timing { answer_within, report }
+import ./timing { answer_within, report, waits_in }
 
 const lines = 40
 
@@ -31,14 +31,6 @@ fn draw_line(edit rng: random.Rng, n: Int, parent: Int, style: Style) -> Line {
       dwell: 2,
     }),
   }
-}
-
-// The longest wait that a transfer has in this plan.
-fn longest_wait(plan: Plan, transfer: Transfer, walk: Int) -> Int {
-  var trial = Plan.new(plan.cycle)
-  for name in [transfer.from, transfer.to] { trial.add_line(plan.lines[name]) }
-  trial.add_transfer_with_longest_wait(transfer, walk, Int.max_value())
-  trial.build().transfers[transfer].connections.map(each => each.wait).max() else walk
 }
 
 // The transfers are drawn to meet at some hidden shifts, with little to spare. Then a few lines may
@@ -83,8 +75,8 @@ fn draw_plan(edit rng: random.Rng, style: Style) -> Plan {
   for transfer in transfers {
     // The walk is as long as it can be without making anybody wait for a later train.
     step = plan.lines[transfer.to].headway.gcd(plan.lines[transfer.from].headway)
-    walk = max(longest_wait(moved, transfer, 0) % step - rng.below(spare + 1), 0)
-    plan.add_transfer_with_longest_wait(transfer, walk, longest_wait(moved, transfer, walk))
+    walk = max(waits_in(moved, transfer, 0).longest % step - rng.below(spare + 1), 0)
+    plan.add_transfer_with_longest_wait(transfer, walk, waits_in(moved, transfer, walk).longest)
   }
 
   for _ in 0..rng.below(3) {
