@@ -31,11 +31,19 @@ fn main() {
   plan.add_transfer(change, minimum_walk: 4)
 
   timetable = plan.build()
-  Console.print("{timetable.lines["IC"].departures_from("Olten")}")  // [2, 32]
+  Console.print("{timetable.lines["IC"].departures_from("Olten")}")
   for each in timetable.transfers[change].connections {
-    Console.print("{each.arrival} to {each.departure}: {each.wait} min")  // 28 to 33: 5 min, 58 to 3: 5 min
+    Console.print("{each.arrival} to {each.departure}: {each.wait} min")
   }
 }
+```
+
+It prints:
+
+```text
+[2, 32]
+28 to 33: 5 min
+58 to 3: 5 min
 ```
 
 demo/main.stet is a longer program, which handles a pair that can't meet and prints a whole timetable.
@@ -86,9 +94,16 @@ fn main() {
 
   // The arrival at minute 10 passes over the train at 12.
   waits = plan.build().transfers[change]
-  Console.print("{waits.connections.map(each => each.departure)}")  // [32, 32, 52, 12]
-  Console.print("{waits.connections.map(each => each.wait)}")       // [22, 7, 12, 17]
+  Console.print("{waits.connections.map(each => each.departure)}")
+  Console.print("{waits.connections.map(each => each.wait)}")
 }
+```
+
+It prints:
+
+```text
+[32, 32, 52, 12]
+[22, 7, 12, 17]
 ```
 
 Each arrival connects with the first departure that's at least the minimum walk after it. The wait
@@ -120,9 +135,17 @@ fn main() {
   // A line that's added later isn't covered until you call again.
   plan.add_line(Line { name: "C", headway: 60, first_departure: 20, origin: "H", legs: from_hub })
   added = plan.add_transfers_at("H", minimum_walk: 4, longest_wait: 15)
-  for transfer in added { Console.print("{transfer}") }  // A to C at H, B to C at H
-  Console.print("{plan.build().transfers.size}")         // 3
+  for transfer in added { Console.print("{transfer}") }
+  Console.print("{plan.build().transfers.size}")
 }
+```
+
+It prints:
+
+```text
+A to C at H
+B to C at H
+3
 ```
 
 A *pair* is a line that arrives at the hub and a different line that departs from it, so each
@@ -158,14 +181,26 @@ fn main() {
   to_d = Transfer { hub: "H", from: "C", to: "D" }
   plan.add_transfer_with_longest_wait(to_d, minimum_walk: 4, longest_wait: 15)
   fit = plan.fit()
-  for line, shift in fit.shifts { Console.print("{line} {shift}") }  // C -2, D 3, E 0
-  Console.print("{fit.timetable.lines["D"].departures_from("H")}")   // [12]
+  for line, shift in fit.shifts { Console.print("{line} {shift}") }
+  Console.print("{fit.timetable.lines["D"].departures_from("H")}")
 
   // E needs C to arrive at minute 9 or 10, which is too late for D.
   to_e = Transfer { hub: "H", from: "C", to: "E" }
   plan.add_transfer_with_longest_wait(to_e, minimum_walk: 2, longest_wait: 3)
   _ = plan.fit() catch clash { Console.print("{clash}") }
 }
+```
+
+It prints:
+
+```text
+C -2
+D 3
+E 0
+[12]
+no shifts let all of these meet:
+C to D at H
+C to E at H
 ```
 
 Add your most important lines first. Of all the shifts that work, you get those that move the first
@@ -240,10 +275,18 @@ fn hub(lines: Int, walk: Int) -> Plan {
 }
 
 fn main() {
-  Console.print(try_to_fit(hub(lines: 14, walk: 5)))  // time ran out
-  Console.print(try_to_fit(hub(lines: 9, walk: 6)))   // [0, 6, -6, 12, -12, 18, -18, 24, -24]
-  Console.print(try_to_fit(hub(lines: 3, walk: 21)))  // a clash of 6 transfers
+  Console.print(try_to_fit(hub(lines: 14, walk: 5)))
+  Console.print(try_to_fit(hub(lines: 9, walk: 6)))
+  Console.print(try_to_fit(hub(lines: 3, walk: 21)))
 }
+```
+
+It prints:
+
+```text
+time ran out
+[0, 6, -6, 12, -12, 18, -18, 24, -24]
+a clash of 6 transfers
 ```
 
 **Running out of time isn't a clash.** The plan may or may not have a fit, and it's just as it was. You
