@@ -1,10 +1,14 @@
 # clockface
-A Stet package that builds repeating clock-face timetables. Give it lines, and the minimum walk for
-each transfer at their hubs. It returns every line's times and every transfer's waits, or else the
-pairs of lines that can't meet. It can also move the lines until they do. All times are in whole
-minutes.
+This Stet package builds clock-face timetables, in which trains leave at the same minutes past every
+hour and meet at hubs. You give it your lines, and the time that it takes to walk between them at
+each hub. It gives you a timetable in which passengers have time for every change that you listed, or
+else tells you which lines can't meet. It can also move the lines by a few minutes until they do.
 
-Add it to a program with `stet add PATH/TO/THIS/FOLDER transit/clockface`, and then:
+To add it to a program, run `stet add PATH/TO/THIS/FOLDER transit/clockface`.
+
+## Building a timetable
+Start a *plan* with the length of its *cycle*, which is how often the timetable repeats. All times are
+in whole minutes. Add the lines, list the transfers between them, and call `build`.
 
 ```stet
 import transit/clockface { Leg, Line, Plan, Transfer }
@@ -46,38 +50,27 @@ It prints:
 58 to 3: 5 min
 ```
 
-demo/main.stet is a longer program, which handles a pair that can't meet and prints a whole timetable.
+A *line* is a service in one direction. Its *headway* is the time from one train to the next, and has
+to divide the cycle. Each of its legs runs to one more stop, where trains stand for the leg's `dwell`,
+which is 0 unless you give one.
 
-| Call | What it does |
-|-|-|
-| `Plan.new(cycle)` | Starts a plan that repeats every `cycle` minutes. |
-| `add_line(line)` | Adds a service in one direction. Its headway has to divide the cycle. A leg's `dwell` is how long trains stand at its end, and is 0 unless you give one. |
-| `add_transfer(transfer, minimum_walk)` | Lists a change from one line to another, at a stop where the first arrives and the second departs. Only listed transfers are checked, so list each direction that you need. |
-| `add_transfer_with_longest_wait(transfer, minimum_walk, longest_wait)` | Lists a change whose passengers may be sent to a later train, up to a longest wait. |
-| `add_transfers_at(hub, minimum_walk, longest_wait)` | Lists every pair at a hub that isn't listed yet, and returns those that it added. The longest wait may be left out. |
-| `allow_short_transfer(transfer)` | Lets that one listed transfer be shorter than its walk. |
-| `set_leeway(line, earlier, later)` | Says how many minutes earlier, and how many later, `fit` may run a line. Each is from 0 to 1440. It replaces the line's last leeway. |
-| `build()` | Returns a `Timetable`, or fails with `CantMeet`, whose `pairs` has the waits of each pair at fault. It ignores leeways. |
-| `fit()` | Moves the lines until every transfer meets. Returns a `Fit`, with `shifts` and a `timetable`, or fails with a `Clash`. |
+A *transfer* is a change from one line to another, at a *hub* where the first arrives and the second
+departs. Only listed transfers are checked, so list each direction that you need.
 
-The first seven fail with a `Refusal` that says what's wrong, and then change nothing. A longest wait
-can also get a `WaitRefusal`, a hub a `HubRefusal`, and a leeway a `LeewayRefusal`. Each transfer is
-listed once, by one of the three calls.
+Each arrival connects with the other line's next departure. The time between them is the *wait*, and
+it includes the walk. Two lines *can't meet* if any wait is shorter than the transfer's minimum walk.
+`build` then fails with a `CantMeet`, whose `pairs` has each transfer that's at fault, with its waits.
+If the walk above were 6 minutes, the failure's text would be:
 
-Two plans are equal if they have the same figures, their lines were added in the same order, and their
-transfers were listed in the same order. So equal plans give the same answers. The order of leeways
-and of marked calls doesn't count, and nor does whether a transfer was listed with its hub.
+    IC to S3 at Olten: the arrival at minute 28 has 5 min for a walk of 6 min
+    IC to S3 at Olten: the arrival at minute 58 has 5 min for a walk of 6 min
 
-A *wait* runs from an arrival to the departure that it connects with, and includes the walk. With no
-longest wait, that's the other line's next departure, and a pair *can't meet* if any of its waits is
-shorter than its minimum walk.
+demo/main.stet is a longer program, which handles that failure and prints a whole timetable.
 
 ## Giving a longest wait
-Give one if passengers may miss a train and take a later one. With a walk of 5 minutes, lines that
-run every 15 and 20 minutes can't meet at any offset without it, since some train always leaves
-during the walk. Also give one to limit the wait, or else an hourly train that leaves a minute
-before the arrival meets, with a wait of 59. Leave it out where nobody should see a train leave
-while they're walking to it.
+If you give a transfer a *longest wait*, its passengers pass over any train that leaves while they're
+walking, and take the first one that they can reach. The lines then can't meet if any wait is more
+than the longest.
 
 ```stet
 import transit/clockface { Leg, Line, Plan, Transfer }
@@ -106,63 +99,25 @@ It prints:
 [22, 7, 12, 17]
 ```
 
-Each arrival connects with the first departure that's at least the minimum walk after it. The wait
-is the real time to that train, even if that's more than a cycle, and the departure is still a minute
-of the cycle. The pair can't meet if any wait is more than the longest. With 17 above, `build` says:
+With a longest wait of 17 minutes, `build` would fail with this text:
 
     A to B at H: the arrival at minute 10 waits 22 min, over the longest wait of 17 min
 
-In a timetable or a failure, `waits.longest_wait` is the figure that you gave, or none. It can't be
-added, changed or dropped once the transfer is listed. The listing fails with a `WaitRefusal` if the
-longest wait is less than the walk, or if the walk plus the cycle is more than the largest Int.
+Some lines can only meet in this way. Those above run every 15 and 20 minutes, so however they're
+timed, one of B's trains leaves during a walk of 5 minutes. A longest wait also keeps waits short.
+Without one, an hourly train that leaves a minute before the arrival counts as meeting it, with a wait
+of 59. Leave it out where nobody should see a train leave while they're walking to it.
 
-## Listing a whole hub
-A pair that you forget to list is never checked. Where one walk and one longest wait do for a hub,
-list all of its pairs in one call.
-
-```stet
-import transit/clockface { Leg, Line, Plan }
-
-fn main() {
-  var plan = Plan.new(cycle: 60)
-  to_hub = [Leg { to: "H", running_time: 10 }]
-  through = [Leg { to: "H", running_time: 12, dwell: 4 }, Leg { to: "Y", running_time: 10 }]
-  from_hub = [Leg { to: "Y", running_time: 10 }]
-  plan.add_line(Line { name: "A", headway: 60, first_departure: 0, origin: "X", legs: to_hub })
-  plan.add_line(Line { name: "B", headway: 60, first_departure: 0, origin: "X", legs: through })
-  plan.add_transfers_at("H", minimum_walk: 4, longest_wait: 15)
-
-  // A line that's added later isn't covered until you call again.
-  plan.add_line(Line { name: "C", headway: 60, first_departure: 20, origin: "H", legs: from_hub })
-  added = plan.add_transfers_at("H", minimum_walk: 4, longest_wait: 15)
-  for transfer in added { Console.print("{transfer}") }
-  Console.print("{plan.build().transfers.size}")
-}
-```
-
-It prints:
-
-```text
-A to C at H
-B to C at H
-3
-```
-
-A *pair* is a line that arrives at the hub and a different line that departs from it, so each
-direction is its own pair. They're listed by arriving line and then by departing line, both in the
-order that the lines were added. It's fine if there's nothing to add.
-
-**A pair that's already listed keeps its place and its own figures,** even if this call gives others.
-So list an exception singly first. If you listed it with no longest wait, it still has none, and
-calling again with new figures only affects new pairs.
-
-A stop with no pair fails with a `HubRefusal`, as in "no two lines meet at h". After that, the figures
-are refused just as a single transfer's would be, naming the hub's first pair.
+A wait is the real time to the train, even if that's more than a cycle, and the departure is still a
+minute of the cycle. In a timetable or a failure, a transfer's `longest_wait` is the figure that you
+gave, or none. It can't be added, changed or dropped once the transfer is listed.
 
 ## Fitting lines together
-Give a leeway to each line that may move, and call `fit` in place of `build`. It picks a *shift* for
-each line, which moves all of its trains at all of its stops. A negative shift is earlier, and a line
-with no leeway stays where it is. The plan itself doesn't change.
+If the lines don't meet as they are, give a *leeway* to each one that may move, and call `fit` in
+place of `build`. It picks a *shift* for each line, which moves all of its trains at all of its stops,
+and returns the shifts with the timetable that they make. A negative shift is earlier, and a line with
+no leeway stays where it is. The plan itself doesn't change, so shifts always count from the first
+departures that you gave.
 
 ```stet
 import transit/clockface { Leg, Line, Plan, Transfer }
@@ -210,22 +165,108 @@ ones that move the second line least, and so on. So a plan that already builds d
 **Fitting only makes transfers meet, so give longest waits to keep the waits short.** Without one,
 it may well move a train to leave a minute before the arrival, which meets with a wait of 59.
 
-If no shifts work, `fit` fails with a `Clash`. The one above says:
+If no shifts work, `fit` fails with a `Clash`, as it does at the end of the example. The clash's
+`transfers`, in the order listed, can't all meet, though they could with any one of them left out.
+They're what's left after going from the last listed to the first, and dropping each one if the others
+that are left still can't all meet. A plan may have more clashes, so fit again after you mend one.
 
-    no shifts let all of these meet:
-    C to D at H
-    C to E at H
+A fit usually takes milliseconds, but a tangled plan
+[may take far longer](#how-long-fitting-takes).
 
-Its `transfers`, in the order listed, can't all meet, though they could with any one of them left
-out. They're what's left after going from the last listed to the first, and dropping each one if the
-others that are left still can't all meet. A plan may have more clashes, so fit again after you mend
-one.
+## Listing a whole hub
+A transfer that you forget to list is never checked. Where one walk and one longest wait do for a hub,
+list all of its transfers in one call. You may leave the longest wait out.
 
-### How long it takes
+```stet
+import transit/clockface { Leg, Line, Plan }
+
+fn main() {
+  var plan = Plan.new(cycle: 60)
+  to_hub = [Leg { to: "H", running_time: 10 }]
+  through = [Leg { to: "H", running_time: 12, dwell: 4 }, Leg { to: "Y", running_time: 10 }]
+  from_hub = [Leg { to: "Y", running_time: 10 }]
+  plan.add_line(Line { name: "A", headway: 60, first_departure: 0, origin: "X", legs: to_hub })
+  plan.add_line(Line { name: "B", headway: 60, first_departure: 0, origin: "X", legs: through })
+  plan.add_transfers_at("H", minimum_walk: 4, longest_wait: 15)
+
+  // A line that's added later isn't covered until you call again.
+  plan.add_line(Line { name: "C", headway: 60, first_departure: 20, origin: "H", legs: from_hub })
+  added = plan.add_transfers_at("H", minimum_walk: 4, longest_wait: 15)
+  for transfer in added { Console.print("{transfer}") }
+  Console.print("{plan.build().transfers.size}")
+}
+```
+
+It prints:
+
+```text
+A to C at H
+B to C at H
+3
+```
+
+The call lists each *pair* at the hub, which is a line that arrives there and a different line that
+departs from there. Each direction is its own pair. They're listed by arriving line and then by
+departing line, both in the order that the lines were added. It's fine if there's nothing to add.
+
+**A pair that's already listed keeps its place and its own figures,** even if this call gives others.
+So list an exception singly first. If you listed it with no longest wait, it still has none, and
+calling again with new figures only affects new pairs.
+
+## Allowing a short transfer
+If a change really is faster than the usual figure, as it may be across a platform, list it and then
+call `plan.allow_short_transfer(change)`. Each arrival then connects with the very next departure,
+even after 0 minutes, and any longest wait still holds. The transfer keeps its walk and its real waits
+in the timetable, where its `is_short()` says whether a wait is under the minimum.
+
+This is the only way to get a short transfer, and it's marked as an opt-out, so the rest of this page
+calls it the *marked call*. A program can ban it, or keep it to one module, with one of these lines in
+the limits of its package.stet:
+
+    nobody may use transit/clockface.Plan.allow_short_transfer
+    only src/exceptions may use transit/clockface.Plan.allow_short_transfer
+
+## The calls
+These calls make a plan. If one is refused, it changes nothing, and fails with a `Refusal` that says
+what's wrong, or with one of the other refusals that its row names.
+
+| Call | What it does |
+|-|-|
+| `Plan.new(cycle)` | Starts a plan that repeats every `cycle` minutes. |
+| `add_line(line)` | Adds a line. |
+| `add_transfer(transfer, minimum_walk)` | Lists a transfer between two lines that are in the plan. A transfer can be listed only once, whichever call lists it. |
+| `add_transfer_with_longest_wait(transfer, minimum_walk, longest_wait)` | Lists a transfer with a longest wait. It fails with a `WaitRefusal` if that's less than the walk, or if the walk plus the cycle is more than the largest Int. |
+| `add_transfers_at(hub, minimum_walk, longest_wait)` | Lists every pair at a hub that isn't listed yet, and returns those that it added. It fails with a `HubRefusal` if the stop has no pair. After that, its figures are refused just as a single transfer's would be. |
+| `allow_short_transfer(transfer)` | Lets that one listed transfer be shorter than its walk. |
+| `set_leeway(line, earlier, later)` | Says how many minutes earlier, and how many later, `fit` may run a line, in place of any leeway that it had. It fails with a `LeewayRefusal` unless each is from 0 to 1440. |
+
+These calls get an answer from a plan.
+
+| Call | What it does |
+|-|-|
+| `build()` | Returns a `Timetable`, or fails with a `CantMeet`. It ignores leeways. |
+| `fit()` | Returns a `Fit`, with `shifts` and a `timetable`, or fails with a `Clash`. |
+
+Two plans are equal if they have the same figures, their lines were added in the same order, and their
+transfers were listed in the same order. So equal plans give the same answers. The order of leeways
+and of marked calls doesn't count, and nor does whether a transfer was listed with its hub.
+
+## Limits
+- Fitting may leave a transfer 0 minutes if the marked call named it, even where another shift would
+  leave the whole walk. The marked call takes no shorter walk of its own.
+- A ring line's change to itself has to be listed singly. Listing a hub never pairs a line with itself.
+- Order doesn't count when fits, timetables or failed builds are compared. Two are equal if they have
+  the same entries, though each one lists or prints them in its own order.
+- A program that says `must not panic` isn't released if it builds or fits. One that says
+  `must terminate` can make every call, and still be released.
+- A cycle may be any length, but a timetable lists every train in it at every stop. So a huge cycle
+  with a short headway makes `build` or `fit` panic or run out of memory.
+
+## How long fitting takes
 Fitting never guesses or gives up, and has no time limit, so **a tangled plan may take minutes, or
 far longer,** unless you stop it as shown below. These times are for a built program, on one core, with
-plans that bench/hubs_and_regions.stet and bench/trees.stet draw. About three in ten of the trees clash, and two
-in five of the others.
+plans that the programs in bench/ draw. About three in ten of the trees clash, and two in five of the
+others.
 
 | Plan | Plans drawn | Median | 99 in 100 | Slowest |
 |-|-:|-:|-:|-:|
@@ -293,21 +334,9 @@ a clash of 6 transfers
 also get none if your task is canceled, or if too many such computations are waiting. This needs a
 native program, since in JavaScript or a library for another language a computation runs to its end.
 
-## Allowing a short transfer
-If a change really is faster than the usual figure, call `plan.allow_short_transfer(change)` before
-you build. Each arrival then connects with the very next departure, even after 0 minutes, and any
-longest wait still holds. The transfer keeps its real waits in the timetable, where its `is_short()`
-says whether one is under the minimum.
-
-The call is marked as an opt-out, so a program can ban it, or keep it to one module, with one of
-these lines in the limits of its package.stet:
-
-    nobody may use transit/clockface.Plan.allow_short_transfer
-    only src/exceptions may use transit/clockface.Plan.allow_short_transfer
-
 ## What's proved
-The *marked call* is `allow_short_transfer`. Rules about a timetable hold for every train that
-your figures describe, in any cycle, and not just for the minutes that it lists.
+Stet proves the rules below for every plan. Those about a timetable hold for every train that your
+figures describe, in any cycle, and not just for the minutes that it lists.
 
 **Making a plan**
 - A line is accepted exactly when its headway is positive and divides the cycle, it has a new name
@@ -361,28 +390,31 @@ run time.
   fit's shifts.
 - The proofs take your figures as given. They say nothing of a transfer that you didn't list, and
   can't tell that a walk you listed is too low.
-- They assume that there's enough memory. A timetable lists every train in the cycle at every stop, so
-  a huge cycle with a short headway makes `build` or `fit` panic or run out of memory.
+- They assume that there's enough memory.
 
 ## What's only tested
-- That the marked call is marked, that the `nobody` and `only` lines above ban it or keep it to
-  one module, and that the examples run. test/importer.sh tries those from an importing program.
-- That there's no way round the proved calls. test/importer.sh tries to write to a plan and a
-  timetable. test/interface.sh looks for any other public function that returns or changes one, or
-  gives out times or waits, and for any with a `require`, which could crash its caller.
-- That a program that says `must terminate` can fit and still be released. test/importer.sh tries one.
-- That a program from before longest waits still compiles, which test/importer.sh tries with one.
-  A pattern that names every field of a record may need `..` at its end.
-- The text of a `CantMeet`, which has a line for each connection at fault, in every pair, and the
-  text of a `Clash`.
-- How long fitting takes. test/hubs_and_regions_fit_in_time.sh gives ten seconds to each of 576 drawn hubs and regions, and
-  test/trees_fit_in_time.sh five to each of 200 chains and trees. test/separate_groups_fit_in_time.sh compares separate groups' time
-  together with their time apart. test/importer.sh stops a fit at its deadline.
-- That each train is listed exactly once in a transfer's connections, in `arrivals_at` and in
+The tests in test/calls/ check these things, partly by comparing generated plans with a slow model:
+- Lines, transfers and connections come in the right order, in a timetable and in a failure.
+- Each train is listed exactly once in a transfer's connections, in `arrivals_at` and in
   `departures_from`, even if two share a minute. The proofs only say which minutes are there.
-- The order of a timetable's lines, transfers and connections. That, the listing and a `CantMeet`'s
-  text are compared with a slow model on generated plans. So are shifts and clashes.
-- That listing a hub leaves a plan equal to one whose pairs were listed singly. The two are compared
-  on generated plans. test/large_hub_lists_in_time.sh lists 999,000 pairs, which takes under a second.
-- When two plans are equal, and that they then give the same answers in the same order.
-- Which refusal you get, and its wording.
+- A `CantMeet`'s text has a line for each connection at fault, and a `Clash`'s for each transfer.
+- A refused call gets the right refusal, in the right words.
+- Listing a hub leaves a plan equal to one whose pairs were listed singly.
+- Plans and their answers are equal just as this page says, and equal plans give the same answers in
+  the same order.
+
+test/importer.sh checks these from a program that imports the package:
+- The examples on this page print what they're shown to, and a fit stops at its deadline.
+- The marked call is marked, and the `nobody` and `only` lines above ban it or keep it to one module.
+- A program can't get round the proved calls by writing to a plan or a timetable.
+- A program that says `must terminate` can fit and still be released, and one that says
+  `must not panic` can neither build nor fit.
+- A program that was written before there were longest waits still compiles.
+
+test/interface.sh looks for any other public function that returns or changes a plan or a timetable,
+or gives out times or waits. It also looks for any with a `require`, which could crash its caller.
+
+Speed is only tested, by the scripts in test/ whose names end in `in_time`. They give ten seconds to
+each of 576 drawn hubs and regions and to some plans that are known to be hard, and five to each of
+200 chains and trees. They also compare separate groups' time together with their time apart, and
+list a hub of 999,000 pairs, which takes under a second.
