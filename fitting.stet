@@ -127,8 +127,9 @@ fn Plan.link(self, transfer: Transfer, spans: [Span]) -> Link {
   arriving = @lines[transfer.from].times(@cycle)
   var meets = List<Bool>()
   for at in 0..known.high - known.low + 1 {
-    // An answer that's repeated is as right as one that's worked out.
     invariant meets.size == at
+
+    // An answer that's repeated is as right as one that's worked out.
     invariant every i, is_good in meets { is_good == @meeting(transfer).meets(known.low + i) }
 
     proof meeting.repeats_after_headway(@meeting(transfer), known.low + at, period)

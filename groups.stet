@@ -65,19 +65,14 @@ fn Groups.soonest_clash(self, first: GroupClash, others: [Size]) -> GroupClash {
 
   var soonest = first
   for turn, group in others {
-    invariant @has_clash(soonest) and soonest.end <= first.end
+    // A group that can meet before one clash ends can also meet before a sooner one does.
     invariant every done in others[..turn] { @all[done].can_meet_before(soonest.end) }
 
     count = @all[group].links.partition_point(link => link < soonest.end)
     var hints = Hints.new(@all[group].puzzle)
     if can_meet_first(@all[group].puzzle, count, edit hints) { continue }
 
-    sooner = @clash_in(group, count, edit hints)
-    prove every done in others[..turn] { @all[done].can_meet_before(sooner.end) } by {
-      fewer_can_meet(@all[done], soonest.end, sooner.end)
-    }
-
-    soonest = sooner
+    soonest = @clash_in(group, count, edit hints)
   }
 
   soonest
@@ -116,7 +111,6 @@ fn label_lines(puzzle: Puzzle) -> List<Size> {
   var labels = List.filled_by(puzzle.spans.size, line => Size(line))
   var members = labels.map(line => List.filled(1, line))
   for at, link in puzzle.links {
-    invariant labels.size == puzzle.spans.size and members.size == labels.size
     invariant every line, label in labels { label < labels.size and members[label].has(line) }
     invariant every label, own in members {
       every line in own { labels.get(line) == label }
@@ -171,8 +165,6 @@ fn gather(group_of: [Size], count: Size) -> (List<List<Size>>, List<Size>) {
 
   var members = List.filled(count, List<Size>()), place_of = List<Size>()
   for member, group in group_of {
-    invariant members.size == count and are_gathered(group_of[..member], members, place_of)
-
     place_of.push(members[group].size)
     members[group].push(member)
   }

@@ -123,6 +123,8 @@ fn Puzzle.run_batch(
 
   for _ in 0..steps {
     invariant hints.are_for(self) and are_parts_of(pending, old pending)
+
+    // Shifts that work are never dropped.
     invariant every shifts: List<Int> {
       if is_in_any(shifts, old pending) and @works(is_kept, shifts) { is_in_any(shifts, pending) }
     }

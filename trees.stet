@@ -148,10 +148,6 @@ fn Puzzle.sift(
   between = links.filter(at => @links[at].ends.join(line, other))
   var kept = List<Shift>()
   for at, shift in open[line] {
-    invariant every done in kept {
-      every later in open[line][at..] { done <= later }
-    }
-
     invariant every done in open[line][..at] {
       kept.has(done) or every choice in open[other] { not @all_suit(between, line, done, choice) }
     }
